@@ -1,0 +1,31 @@
+const power = 0
+const internet = 1
+const phone = 2
+
+// Flags a path that has a safeguard for each list of services.
+fn flag_of(needs: [List<ServiceId>]) -> Flag? {
+  path = RiskPath { name: "path", safeguards: List.filled_by(needs.size, id => id) }
+  flag_for(path, needs.map(relies_on => Safeguard { name: "safeguard", relies_on }))
+}
+
+test "a path with no safeguards is flagged" { expect flag_of([]) == :no_safeguards }
+
+test "a flag names each service that all the safeguards rely on" {
+  expect flag_of([[power]]) == :all_rely_on([power])
+  expect flag_of([[internet, power], [power], [phone, power]]) == :all_rely_on([power])
+  expect flag_of([[power, phone], [phone, internet, power]]) == :all_rely_on([power, phone])
+}
+
+test "one safeguard that relies on nothing is enough" {
+  expect flag_of([[]]) is none
+  expect flag_of([[power], [], [power]]) is none
+}
+
+test "it isn't enough that every two safeguards share a service" {
+  expect flag_of([[power, internet], [internet, phone], [phone, power]]) is none
+}
+
+test "a safeguard on another path is no help" {
+  safeguards = [Safeguard { name: "bar" }, Safeguard { name: "button", relies_on: [power] }]
+  expect flag_for(RiskPath { name: "jam", safeguards: [1] }, safeguards) == :all_rely_on([power])
+}

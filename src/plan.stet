@@ -1,0 +1,20 @@
+// What the manager lists: one event, the paths to and from it, and the safeguards along them.
+
+pub type ServiceId = Size    // A position in Plan.services.
+pub type SafeguardId = Size  // A position in Plan.safeguards.
+
+pub data Safeguard { name: Text, relies_on: List<ServiceId> = [] }
+
+// A cause or a consequence, with its safeguards in the order in which they come into play.
+pub data RiskPath { name: Text, safeguards: List<SafeguardId> = [] }
+
+pub data Plan {
+  title: Text? = none,
+  event: Text,
+  services: List<Text> = [],
+  safeguards: List<Safeguard> = [],
+  causes: List<RiskPath> = [],
+  consequences: List<RiskPath> = [],
+}
+
+pub fn Plan.paths(self) -> List<RiskPath> { @causes + @consequences }
