@@ -1,0 +1,155 @@
+// Orders the paths of one side, so that neighbors share as many boxes as possible.
+//
+// Each link between neighbors saves one box, and links never conflict with those of other pairs. So
+// the best order is the heaviest route through all the paths, as for a traveling salesman.
+import graph { UnionFind }
+import ./plan { RiskPath }
+import ./sharing
+
+// The exact search takes twice the time and memory for each further path.
+const max_exact_paths = 16
+
+// How many boxes each two paths would save by being neighbors.
+type Savings { path_count: Size, by_pair: List<u32> }
+
+fn Savings.new(paths: [RiskPath]) -> Savings {
+  var by_pair = List.filled(paths.size * paths.size, u32(0))
+  for a in 0..paths.size {
+    for b in 0..a {
+      saved = u32(sharing.links(paths[a].safeguards, paths[b].safeguards).size)
+      by_pair[a * paths.size + b] = saved
+      by_pair[b * paths.size + a] = saved
+    }
+  }
+
+  Savings { path_count: paths.size, by_pair }
+}
+
+fn Savings.between(self, a: Int, b: Int) -> Int { @by_pair[a * @path_count + b] }
+
+fn Savings.along(self, order: [Int]) -> Int {
+  var total = 0
+  for at in 1..order.size { total += @between(order[at - 1], order[at]) }
+  total
+}
+
+pub fn arrange(paths: [RiskPath]) -> List<RiskPath> {
+  // No path is lost or repeated.
+  claim is_permutation(result, paths)
+
+  savings = Savings(paths)
+  reordered(
+    paths,
+    if paths.size <= max_exact_paths { best_order(savings) } else { good_order(savings) },
+  )
+}
+
+// Puts paths[order[0]] first, and so on. It only swaps, so a faulty order can't lose a path.
+fn reordered(paths: [RiskPath], order: [Int]) -> List<RiskPath> {
+  claim is_permutation(result, paths)
+
+  var rows = copy paths, origins = List.filled_by(paths.size, at => at)
+  for row, wanted in order {
+    invariant is_permutation(rows, paths)
+
+    at = origins.find(wanted) else panic("an order only holds the positions of paths")
+    rows.swap(row, at)
+    origins.swap(row, at)
+  }
+
+  rows
+}
+
+// The Held-Karp search. Of the best orders, it returns the one that puts earlier paths first.
+fn best_order(savings: Savings) -> List<Int> {
+  count = savings.path_count
+  everything = (1 << count) - 1
+
+  // With the set `placed` in rows, one bit for each path, and `last` the lowest of them,
+  // ahead[last][placed] is the most that the rows below can still save.
+  var ahead = List.filled(count, List.filled(everything + 1, 0))
+  for placed in reverse 0..everything {
+    for next in 0..count {
+      if has_bit(placed, next) { continue }
+      after_next = ahead[next][with_bit(placed, next)]
+      for last in 0..count {
+        ahead[last][placed] = max(ahead[last][placed], savings.between(last, next) + after_next)
+      }
+    }
+  }
+
+  var order = List<Int>(), waiting = List.filled_by(count, path => path), placed = 0
+  while not waiting.is_empty() {
+    totals = waiting.map(next => {
+      savings.beside(order, order.size - 1, next) + ahead[next][with_bit(placed, next)]
+    })
+
+    next = waiting.remove(totals.find_max_by(total => total) else panic("a path is waiting"))
+    order.push(next)
+    placed = with_bit(placed, next)
+  }
+
+  order
+}
+
+fn has_bit(set: Int, bit: Int) -> Bool { (set & (1 << bit)) != 0 }
+fn with_bit(set: Int, bit: Int) -> Int { set | (1 << bit) }
+
+// What `path` would save beside order[at], which is nothing if that's off either end.
+fn Savings.beside(self, order: [Int], at: Int, path: Int) -> Int {
+  if order.get(at) is some(neighbor) { @between(neighbor, path) } else { 0 }
+}
+
+// An order that's at least as good as the given one, though it may not be the best.
+fn good_order(savings: Savings) -> List<Int> {
+  given = List.filled_by(savings.path_count, path => path)
+  greedy = greedy_order(savings)
+  var order = if savings.along(greedy) > savings.along(given) { greedy } else { given }
+  while reverse_stretches(edit order, savings) {}
+  order
+}
+
+// Joins the paths into chains, starting with the pairs that save most, and lists each chain.
+fn greedy_order(savings: Savings) -> List<Int> {
+  var neighbors = List.filled(savings.path_count, List<Int>()), chains = UnionFind.new()
+  for saved in reverse 1..=Int(savings.by_pair.max() else 0) {
+    for a in 0..savings.path_count {
+      for b in a + 1..savings.path_count {
+        are_ends = neighbors[a].size < 2 and neighbors[b].size < 2
+        if are_ends and savings.between(a, b) == saved and chains.union(a, b) {
+          neighbors[a].push(b)
+          neighbors[b].push(a)
+        }
+      }
+    }
+  }
+
+  var listed = Set<Int>()
+  for start in 0..savings.path_count {
+    if neighbors[start].size == 2 { continue }
+    var path = start
+    while listed.add(path) {
+      path = neighbors[path].first_where(next => not listed.has(next)) else break
+    }
+  }
+
+  listed.keys()
+}
+
+// Reverses each stretch of rows that saves more that way up (2-opt), and says whether any did.
+fn reverse_stretches(edit order: List<Int>, savings: Savings) -> Bool {
+  var has_improved = false
+  for top in 0..order.size {
+    for bottom in top + 1..order.size {
+      (first, last) = (order[top], order[bottom])
+      as_is = savings.beside(order, top - 1, first) + savings.beside(order, bottom + 1, last)
+      reversed = savings.beside(order, top - 1, last) + savings.beside(order, bottom + 1, first)
+      if reversed > as_is {
+        order[top..bottom + 1].reverse()
+        has_improved = true
+      }
+    }
+  }
+
+  has_improved
+}

@@ -1,0 +1,64 @@
+import random
+import ./plan { SafeguardId }
+import ./samples { Rows, ids_of, paths_of, shared_by_neighbors }
+
+fn order_of(rows: [List<SafeguardId>]) -> Text {
+  arrange(paths_of(rows)).map(path => path.name).join(" ")
+}
+
+// Tries every order of paths[from..].
+fn most_in_any_order(edit paths: List<RiskPath>, from: Int) -> Int {
+  if from == paths.size { return shared_by_neighbors(paths) }
+  var most = 0
+  for at in from..paths.size {
+    paths.swap(from, at)
+    most = max(most, most_in_any_order(edit paths, from + 1))
+    paths.swap(from, at)
+  }
+
+  most
+}
+
+test "paths that share safeguards become neighbors" {
+  expect order_of([[1], [2], [1], [2]]) == "0 2 1 3"
+  expect order_of([[1, 2], [1], [2]]) == "1 0 2"
+}
+
+test "the given order stays if no other is better" {
+  count = each(0, 1, 5, 16, 17, 40)
+  paths = paths_of(List.filled_by(count, at => List.filled(1, Size(at / 2))))
+  expect arrange(paths) == paths
+}
+
+test "no order of a few paths shares more" (rows: Rows) {
+  var paths = paths_of(rows.map(ids_of))
+  found = shared_by_neighbors(arrange(paths))
+  expect found == most_in_any_order(edit paths, 0)
+}
+
+test "a shuffled chain is put together again, by either search" {
+  count = each(16, 17, 200)
+  var paths = paths_of(List.filled_by(count, at => List.filled_by(2, step => Size(at + step))))
+  var rng = random.new(1)
+  rng.shuffle(edit paths)
+  expect shared_by_neighbors(arrange(paths)) == count - 1
+}
+
+test "a stretch is reversed if that saves a box" {
+  savings = Savings(paths_of([[1], [2], [1], [2]]))
+  var order: List<Int> = [0, 1, 2, 3]
+  while reverse_stretches(edit order, savings) {}
+  expect savings.along(order) == 2
+}
+
+test "the search of many paths lists each once, and never does worse than the given order" (
+  seed: u32,
+) {
+  var rng = random.new(seed)
+  count = rng.between(17, 30)
+  paths = paths_of(List.filled_by(count, _ => List.filled_by(3, _ => Size(rng.below(12)))))
+  expect good_order(Savings(paths)).sorted() == List.filled_by(count, at => at)
+  once = arrange(paths)
+  expect shared_by_neighbors(once) >= shared_by_neighbors(paths)
+  expect shared_by_neighbors(arrange(once)) >= shared_by_neighbors(once)
+}
