@@ -1,0 +1,59 @@
+// Measures and wraps text, which an SVG viewer doesn't do by itself.
+import unicode
+import unicode/wrapping
+
+pub const font_family = "Arial, Helvetica, 'Liberation Sans', sans-serif"
+
+pub table Style | size: Int | is_bold: Bool {
+  title         | 26        | true
+  heading       | 17        | true
+  name          | 14        | true
+  body          | 14        | false
+  small         | 12        | false
+}
+
+pub fn Style.line_height(self) -> Int { @size * 13 / 10 }
+
+// An estimate in pixels. It errs on the wide side, since the viewer chooses the font.
+pub fn Style.width_of(self, text: Str) -> Int {
+  hundredths = unicode.nfd(text).char_list().sum(advance)
+  weight_percent = if @is_bold { 110 } else { 100 }
+  (hundredths * @size * weight_percent).ceil_div(100 * 100)
+}
+
+// A character's width, in hundredths of the font's size.
+fn advance(char: Char) -> Int {
+  match char {
+    ' ' | '.' | ',' | ':' | ';' | '!' | '\'' | 'f' | 'i' | 'j' | 'l' | 't' | 'I' => 28
+    '(' | ')' | '-' | 'r' => 35
+    'm' | 'M' | 'W' | '@' | '%' => 95
+    'w' | '&' | 'A'..='Z' => 76
+    ' '..='~' => 56
+    else => match unicode.char_width(char) {
+      0 => 0
+      1 => 85
+      else => 125
+    }
+  }
+}
+
+// Breaks text into lines at its spaces, and inside any word that's wider than a line.
+pub fn Style.wrap(self, text: Str, max_width: Int) -> List<Text> {
+  wrapping
+    .at_spaces(text, F64(max_width), word => F64(@width_of(word)))
+    .flat_map(line => @split_to_fit(line, max_width))
+}
+
+fn Style.split_to_fit(self, line: Str, max_width: Int) -> List<Text> {
+  var pieces = List<Text>(), piece = ""
+  for letter in unicode.graphemes(line) {
+    if not piece.is_empty() and @width_of(piece + letter) > max_width {
+      pieces.push(replace(edit piece, ""))
+    }
+
+    piece.add(letter)
+  }
+
+  pieces.push(piece)
+  pieces
+}
