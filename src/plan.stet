@@ -18,3 +18,6 @@ pub data Plan {
 }
 
 pub fn Plan.paths(self) -> List<RiskPath> { @causes + @consequences }
+
+// The number on each of a safeguard's boxes.
+pub fn number_of(id: SafeguardId) -> Int { id + 1 }

@@ -1,0 +1,67 @@
+// Puts the whole picture together as an SVG document.
+import markup
+import ./card { Card }
+import ./geometry { Rect }
+import ./lettering
+import ./palette
+import ./plan { Plan }
+import ./wing_picture { draw_wing }
+
+const margin = 44
+const gap = 16  // Between the bow tie and what's above and below it.
+
+pub fn draw(plan: Plan) -> Text {
+  event = event_card(plan.event)
+  knot_radius = (event.width.pow(2) + event.height.pow(2)).isqrt() / 2 + 14
+  causes = draw_wing(plan, :causes, knot_radius)
+  consequences = draw_wing(plan, :consequences, knot_radius)
+
+  left = causes.frame.outer_x()
+  width = consequences.frame.outer_x() - left
+  reach = max(causes.frame.outer_reach(), consequences.frame.outer_reach())
+  half_height = max(reach, knot_radius) + gap
+  header = header_card(plan, width)
+  top = -half_height - header.height
+
+  content = Rect { left, top, width, height: half_height - top }
+  document(plan.event, content, [
+    header.draw(left, top),
+    causes.markup,
+    consequences.markup,
+    draw_knot(event, knot_radius),
+  ])
+}
+
+// A long event gets longer lines, so that it still suits a circle.
+fn event_card(event: Str) -> Card {
+  area = lettering.Style.heading.width_of(event) * lettering.Style.heading.line_height()
+  var card = Card(max(120, area.isqrt()), :center)
+  card.add_text(event, :heading, palette.paper)
+  card
+}
+
+fn draw_knot(event: Card, radius: Int) -> Html {
+  circle: Html =
+    "<circle r='{radius}' fill='{palette.knot}' stroke='{palette.paper}' stroke-width='4'/>"
+  "<g class='event'>{circle}{event.draw_centered(0, 0)}</g>\n"
+}
+
+fn header_card(plan: Plan, width: Int) -> Card {
+  var card = Card(width, :center)
+  if plan.title is some(title) { card.add_text(title, :title, palette.ink) }
+  card
+}
+
+fn document(event: Str, content: Rect, parts: [Html]) -> Text {
+  (left, top) = (content.left - margin, content.top - margin)
+  (width, height) = (content.width + 2 * margin, content.height + 2 * margin)
+  svg: Html = """
+    <svg xmlns='http://www.w3.org/2000/svg' viewBox='{left} {top} {width} {height}'
+      width='{width}' height='{height}' font-family='{lettering.font_family}'>
+    <title>Bow tie risk diagram: {event}</title>
+    <rect x='{left}' y='{top}' width='{width}' height='{height}' fill='{palette.paper}'/>
+    {Html.join(parts)}</svg>
+
+    """
+  svg.xml()
+}

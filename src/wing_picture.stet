@@ -1,0 +1,96 @@
+// Draws one side of the bow tie: its cloth, its paths and the boxes across them.
+import markup
+import ./card { Card }
+import ./geometry { Frame, Rect, Side, box_width, label_width }
+import ./palette
+import ./plan { Plan, RiskPath, SafeguardId, number_of }
+import ./wing { Wing }
+
+const padding = 10
+const strip_width = 30  // The dark edge of a box, which has its number.
+const min_row_height = 52
+
+pub data WingPicture { frame: Frame, markup: Html }
+
+pub fn draw_wing(plan: Plan, side: Side, knot_radius: Int) -> WingPicture {
+  (paths, cloth, trim) = match side {
+    :causes => (plan.causes, palette.cause_cloth, palette.cause_trim)
+    :consequences => (plan.consequences, palette.consequence_cloth, palette.consequence_trim)
+  }
+
+  wing = Wing(paths)
+  row_heights = wing.rows.map(path => row_height(plan, path))
+  frame = Frame(side, row_heights, wing.column_count(), knot_radius)
+
+  var markup = draw_cloth(frame, cloth)
+  for row, path in wing.rows { markup.add(draw_path(path, frame, row, trim)) }
+  for span in wing.spans {
+    markup.add(draw_box(plan, span.safeguard, frame.box(span), trim))
+  }
+
+  WingPicture { frame, markup }
+}
+
+fn row_height(plan: Plan, path: RiskPath) -> Int {
+  var tallest = label_card(path).height
+  for id in path.safeguards { tallest = max(tallest, box_card(plan, id).height) }
+  max(tallest + 2 * padding, min_row_height)
+}
+
+fn label_card(path: RiskPath) -> Card {
+  var card = Card(label_width - 3 * padding)
+  card.add_text(path.name, :name, palette.paper)
+  card
+}
+
+fn box_card(plan: Plan, id: SafeguardId) -> Card {
+  var card = Card(box_width - strip_width - 2 * padding)
+  card.add_text(plan.safeguards[id].name, :body, palette.ink)
+  card
+}
+
+// The outline leaves the knot, clears the rows, and flares to a rounded outer edge.
+fn draw_cloth(frame: Frame, color: Str) -> Html {
+  (inner, outer) = (frame.inner_x(), frame.outer_x())
+  (near, far) = (frame.inner_reach(), frame.outer_reach())
+  (bend, bulge) = (inner / 2, outer + frame.side.sign * geometry.rim)
+  outline = "M0 -20C{bend} -20 {bend} {12 - near} {inner} {-near}L{outer} {-far}"
+    + "C{bulge} {-far} {bulge} {far} {outer} {far}"
+    + "L{inner} {near}C{bend} {near - 12} {bend} 20 0 20Z"
+  "<path d='{outline}' fill='{color}'/>\n"
+}
+
+// Draws the line from the label to the knot, and the label over it.
+fn draw_path(path: RiskPath, frame: Frame, row: Int, trim: Str) -> Html {
+  label = frame.label(row)
+  (x, y) = (label.center_x(), label.center_y())
+  bend = frame.inner_x() / 2
+  route = "M{x} {y}H{frame.inner_x()}C{bend} {y} {bend} 0 0 0"
+  parts: List<Html> = [
+    "<path d='{route}' fill='none' stroke='{palette.line}' stroke-width='2'/>",
+    rounded(label, trim, trim),
+    label_card(path).draw_centered(x, y),
+  ]
+  "<g class='path'>{parts}</g>\n"
+}
+
+fn draw_box(plan: Plan, id: SafeguardId, box: Rect, trim: Str) -> Html {
+  strip = Rect { ..box, width: strip_width }
+  var number = Card(strip_width, :center)
+  number.add_text("{number_of(id)}", :name, palette.paper)
+  parts: List<Html> = [
+    rounded(box, palette.paper, trim),
+    rounded(strip, trim, trim),
+    number.draw_centered(strip.center_x(), box.center_y()),
+    box_card(plan, id).draw_centered(box.center_x() + strip_width / 2, box.center_y()),
+  ]
+  "<g class='safeguard'>{parts}</g>\n"
+}
+
+fn rounded(rect: Rect, fill: Str, edge: Str) -> Html {
+  Rect { left, top, width, height } = rect
+  """
+    <rect x='{left}' y='{top}' width='{width}' height='{height}' rx='6'
+      fill='{fill}' stroke='{edge}' stroke-width='1.5'/>
+    """
+}
