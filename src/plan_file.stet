@@ -7,6 +7,10 @@ import ./plan { Plan, RiskPath, Safeguard, ServiceId }
 
 pub data Mistake { line_number: Int?, message: Text }
 
+pub fn Mistake.describe(self) -> Text {
+  if @line_number is some(number) { "line {number}: {@message}" } else { @message }
+}
+
 table Keyword | prefix: Str {
   title       | "title:"
   event       | "event:"
