@@ -1,6 +1,11 @@
-// Text that's stacked in a column, so that its height is known before it's placed.
+// Text and tags that are stacked in a column, so that its height is known before it's placed.
 import markup
 import ./lettering { Style }
+import ./palette
+import ./plan { Plan, ServiceId }
+
+const tag_padding = 6
+const tag_gap = 4
 
 pub table Alignment | anchor: Str {
   left              | "start"
@@ -21,6 +26,28 @@ pub fn Card.add_text(edit self, text: Str, style: Style, color: Str) {
   lines = style.wrap(text, @width)
   @parts.push(paragraph(lines, x, @height, style, color))
   @height += lines.size * style.line_height()
+}
+
+// Adds a colored tag for each service, in as many rows as they need.
+pub fn Card.add_tags(edit self, plan: Plan, services: [ServiceId]) {
+  var left = 0, top = @height + tag_gap
+  for service in services {
+    lines = Style.small.wrap(plan.services[service], @width - 2 * tag_padding)
+    width = (lines.map(line => Style.small.width_of(line)).max() else 0) + 2 * tag_padding
+    height = lines.size * Style.small.line_height() + 3
+    if left + width > @width {
+      left = 0
+      top = @height + tag_gap
+    }
+
+    name = paragraph(lines, left + width / 2, top + 1, :small, palette.ink)
+    @parts.push("""
+      <rect x='{left}' y='{top}' width='{width}' height='{height}' rx='9'
+        fill='{palette.of_service(service)}'/><g text-anchor='middle'>{name}</g>
+      """)
+    left += width + tag_gap
+    @height = max(@height, top + height)
+  }
 }
 
 pub fn Card.draw(self, left: Int, top: Int) -> Html {

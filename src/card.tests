@@ -10,3 +10,14 @@ test "text can't become markup" {
   card.add_text("<b> & co", :body, "black")
   expect card.draw(0, 0).text().contains(">&lt;b&gt; &amp; co</text>")
 }
+
+test "tags share a row until it's full" {
+  named = Plan { event: "Event", services: ["power", "phone", "internet"] }
+  var card = Card(120)
+  card.add_tags(named, [])
+  expect card.height == 0
+  card.add_tags(named, [0, 1])
+  expect card.height == 22
+  card.add_tags(named, [0, 1, 2])
+  expect card.height == 3 * 22
+}

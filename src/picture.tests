@@ -82,6 +82,53 @@ test "nothing overlaps, or leaves the page" (causes: Rows, consequences: Rows) {
   }
 }
 
+// Which of three services a safeguard relies on.
+type Needs = [Bool; 3]
+
+test "a path is drawn flagged just when losing a service leaves it no safeguard" (
+  rows: Rows,
+  needs: [Needs; 5],
+) {
+  var drawn = Plan { ..plan_of(rows, rows), services: ["power", "phone", "staff"] }
+  for id in 0..5 {
+    for service in 0..3 {
+      if needs[id][service] { drawn.safeguards[id].relies_on.push(service) }
+    }
+  }
+
+  labels = shapes(draw(drawn), "path")
+  for at, row in rows {
+    var fatal = List<Text>()
+    for lost, name in drawn.services {
+      if row.count(id => not needs[id][lost]) == 0 { fatal.push(name) }
+    }
+
+    caption = if row.is_empty() {
+      "{at} No safeguards"
+    } else if fatal.is_empty() {
+      "{at}"
+    } else {
+      "{at} Every safeguard relies on {fatal.join(" ")}"
+    }
+
+    on_both_sides = labels.filter(label => label.words == caption)
+    expect on_both_sides.size == 2
+    for label in on_both_sides {
+      expect label.source.contains("class='flag'") == not fatal.is_empty()
+      expect (between(label.source, "stroke='", "'") == palette.alarm) == not fatal.is_empty()
+    }
+  }
+}
+
+test "a box has a tag, in the service's color, for each thing that it relies on" {
+  var drawn = Plan { ..plan_of([[0]], []), services: ["power", "phone", "staff"] }
+  drawn.safeguards[0].relies_on = [0, 2]
+  [box] = shapes(draw(drawn), "safeguard") else panic("there's one box")
+  expect box.words == "1 A power staff"
+  expect box.source.contains(palette.of_service(2))
+  expect not box.source.contains(palette.of_service(1))
+}
+
 test "the title and the event are shown, without anything that would break the XML" {
   svg = draw(Plan { title: "Q&A\u{1}", event: "</title>" })
   expect svg.contains(">Q&amp;A\u{fffd}</text>")

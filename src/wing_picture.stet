@@ -1,6 +1,7 @@
 // Draws one side of the bow tie: its cloth, its paths and the boxes across them.
 import markup
 import ./card { Card }
+import ./flags { flag_for }
 import ./geometry { Frame, Rect, Side, box_width, label_width }
 import ./palette
 import ./plan { Plan, RiskPath, SafeguardId, number_of }
@@ -23,7 +24,7 @@ pub fn draw_wing(plan: Plan, side: Side, knot_radius: Int) -> WingPicture {
   frame = Frame(side, row_heights, wing.column_count(), knot_radius)
 
   var markup = draw_cloth(frame, cloth)
-  for row, path in wing.rows { markup.add(draw_path(path, frame, row, trim)) }
+  for row, path in wing.rows { markup.add(draw_path(plan, path, frame, row, trim)) }
   for span in wing.spans {
     markup.add(draw_box(plan, span.safeguard, frame.box(span), trim))
   }
@@ -32,20 +33,30 @@ pub fn draw_wing(plan: Plan, side: Side, knot_radius: Int) -> WingPicture {
 }
 
 fn row_height(plan: Plan, path: RiskPath) -> Int {
-  var tallest = label_card(path).height
+  var tallest = label_card(plan, path).height
   for id in path.safeguards { tallest = max(tallest, box_card(plan, id).height) }
   max(tallest + 2 * padding, min_row_height)
 }
 
-fn label_card(path: RiskPath) -> Card {
+fn label_card(plan: Plan, path: RiskPath) -> Card {
   var card = Card(label_width - 3 * padding)
   card.add_text(path.name, :name, palette.paper)
+  match flag_for(path, plan.safeguards) {
+    none => {}
+    some(:no_safeguards) => card.add_text("No safeguards", :small, palette.paper)
+    some(:all_rely_on(services)) => {
+      card.add_text("Every safeguard relies on", :small, palette.paper)
+      card.add_tags(plan, services)
+    }
+  }
+
   card
 }
 
 fn box_card(plan: Plan, id: SafeguardId) -> Card {
   var card = Card(box_width - strip_width - 2 * padding)
   card.add_text(plan.safeguards[id].name, :body, palette.ink)
+  card.add_tags(plan, plan.safeguards[id].relies_on)
   card
 }
 
@@ -61,17 +72,33 @@ fn draw_cloth(frame: Frame, color: Str) -> Html {
 }
 
 // Draws the line from the label to the knot, and the label over it.
-fn draw_path(path: RiskPath, frame: Frame, row: Int, trim: Str) -> Html {
+fn draw_path(plan: Plan, path: RiskPath, frame: Frame, row: Int, trim: Str) -> Html {
   label = frame.label(row)
   (x, y) = (label.center_x(), label.center_y())
   bend = frame.inner_x() / 2
   route = "M{x} {y}H{frame.inner_x()}C{bend} {y} {bend} 0 0 0"
-  parts: List<Html> = [
-    "<path d='{route}' fill='none' stroke='{palette.line}' stroke-width='2'/>",
-    rounded(label, trim, trim),
-    label_card(path).draw_centered(x, y),
+  is_flagged = flag_for(path, plan.safeguards) is not none
+  (fill, stroke, thickness) = if is_flagged {
+    (palette.alarm, palette.alarm, 4)
+  } else {
+    (trim, palette.line, 2)
+  }
+
+  var parts: List<Html> = [
+    "<path d='{route}' fill='none' stroke='{stroke}' stroke-width='{thickness}'/>",
+    rounded(label, fill, fill),
+    label_card(plan, path).draw_centered(x, y),
   ]
+  if is_flagged { parts.push(draw_flag(label.right() - 3, label.top + 3)) }
   "<g class='path'>{parts}</g>\n"
+}
+
+fn draw_flag(x: Int, y: Int) -> Html {
+  """
+    <g class='flag' transform='translate({x} {y})' stroke='{palette.alarm}' stroke-width='2'>
+    <circle r='13' fill='{palette.paper}'/>
+    <path d='M-4 8V-7L7 -3L-4 1Z' fill='{palette.alarm}' stroke-linejoin='round'/></g>
+    """
 }
 
 fn draw_box(plan: Plan, id: SafeguardId, box: Rect, trim: Str) -> Html {
