@@ -1,7 +1,9 @@
 // Puts the whole picture together as an SVG document.
 import markup
 import ./card { Card }
+import ./flags { flag_for }
 import ./geometry { Rect }
+import ./key { draw_key }
 import ./lettering
 import ./palette
 import ./plan { Plan }
@@ -22,13 +24,15 @@ pub fn draw(plan: Plan) -> Text {
   half_height = max(reach, knot_radius) + gap
   header = header_card(plan, width)
   top = -half_height - header.height
+  key = draw_key(plan, left, half_height, width)
 
-  content = Rect { left, top, width, height: half_height - top }
+  content = Rect { left, top, width, height: half_height + key.height - top }
   document(plan.event, content, [
     header.draw(left, top),
     causes.markup,
     consequences.markup,
     draw_knot(event, knot_radius),
+    key.markup,
   ])
 }
 
@@ -49,6 +53,13 @@ fn draw_knot(event: Card, radius: Int) -> Html {
 fn header_card(plan: Plan, width: Int) -> Card {
   var card = Card(width, :center)
   if plan.title is some(title) { card.add_text(title, :title, palette.ink) }
+  paths = plan.paths()
+  flagged = paths.count(path => flag_for(path, plan.safeguards) is not none)
+  card.add_text(
+    "{flagged.with_commas()} of {paths.size.with_noun("path", "paths")} flagged",
+    :heading,
+    if flagged > 0 { palette.alarm } else { palette.faint_ink },
+  )
   card
 }
 

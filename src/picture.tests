@@ -129,6 +129,25 @@ test "a box has a tag, in the service's color, for each thing that it relies on"
   expect not box.source.contains(palette.of_service(1))
 }
 
+test "the header counts the flags, and the key says what each lost service would do" {
+  var drawn = Plan {
+    ..plan_of([[0, 1], [0, 2], []], [[1], [3]]),
+    services: ["power", "phone", "staff"],
+  }
+
+  drawn.safeguards[0].relies_on = [0]
+  drawn.safeguards[1].relies_on = [0]
+  drawn.safeguards[2].relies_on = [1]
+  svg = draw(drawn)
+  expect svg.contains(">3 of 5 paths flagged<")
+  expect groups(svg, "key").map(words_in) == [
+    "power Losing it disables 1, 2 and leaves 2 paths unprotected",
+    "phone Losing it disables 3",
+    "staff Losing it disables nothing",
+    "On no path 5. E",
+  ]
+}
+
 test "the title and the event are shown, without anything that would break the XML" {
   svg = draw(Plan { title: "Q&A\u{1}", event: "</title>" })
   expect svg.contains(">Q&amp;A\u{fffd}</text>")

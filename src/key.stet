@@ -1,0 +1,78 @@
+// The key below the bow tie, which says what relies on each service and what losing it would do.
+import markup
+import ./card { Card }
+import ./flags { flag_for }
+import ./palette
+import ./plan { Plan, SafeguardId, ServiceId, number_of }
+
+const entry_width = 250
+const gap = 24
+
+pub data KeyPicture { height: Int, markup: Html }
+
+// Sets the entries in rows, centered in the given width.
+pub fn draw_key(plan: Plan, left: Int, top: Int, width: Int) -> KeyPicture {
+  entries = entries_for(plan)
+  per_row = max(1, min(entries.size, (width + gap) / (entry_width + gap)))
+  indent = (width + gap - per_row * (entry_width + gap)) / 2
+
+  var markup: Html = "", height = 0
+  for row in entries.chunks(per_row) {
+    row_top = height + gap
+    for at, entry in row {
+      drawn = entry.draw(left + indent + at * (entry_width + gap), top + row_top)
+      markup.add("<g class='key'>{drawn}</g>\n")
+      height = max(height, row_top + entry.height)
+    }
+  }
+
+  KeyPicture { height, markup }
+}
+
+fn entries_for(plan: Plan) -> List<Card> {
+  var exposed_paths = List.filled(plan.services.size, 0), used = Set<SafeguardId>()
+  for path in plan.paths() {
+    used.extend(path.safeguards)
+    if flag_for(path, plan.safeguards) is some(:all_rely_on(services)) {
+      for service in services { exposed_paths[service] += 1 }
+    }
+  }
+
+  var entries = List.filled_by(plan.services.size, id => service_entry(plan, id, exposed_paths[id]))
+  if used.size < plan.safeguards.size { entries.push(unused_entry(plan, used)) }
+  entries
+}
+
+fn service_entry(plan: Plan, service: ServiceId, exposed_paths: Int) -> Card {
+  var numbers = List<Text>()
+  for id, safeguard in plan.safeguards {
+    if safeguard.relies_on.has(service) { numbers.push("{number_of(id)}") }
+  }
+
+  disabled = if numbers.is_empty() { "nothing" } else { numbers.join(", ") }
+  var card = Card(entry_width)
+  card.add_tags(plan, [service])
+  card.add_text("Losing it disables {disabled}", :body, palette.ink)
+  if exposed_paths > 0 {
+    card.add_text(
+      "and leaves {exposed_paths.with_noun("path", "paths")} unprotected",
+      :name,
+      palette.alarm,
+    )
+  }
+
+  card
+}
+
+// A safeguard that's on no path has no box, and may have been left off by mistake.
+fn unused_entry(plan: Plan, used: Set<SafeguardId>) -> Card {
+  var card = Card(entry_width)
+  card.add_text("On no path", :name, palette.ink)
+  for id, safeguard in plan.safeguards {
+    if not used.has(id) {
+      card.add_text("{number_of(id)}. {safeguard.name}", :body, palette.ink)
+    }
+  }
+
+  card
+}
