@@ -4,6 +4,7 @@ import ./lettering { Style }
 import ./palette
 import ./plan { Plan, ServiceId }
 
+const paragraph_gap = 3
 const tag_padding = 6
 const tag_gap = 4
 
@@ -22,6 +23,7 @@ pub type Card {
 pub fn Card.new(width: Int, alignment: Alignment = :left) -> Card { Card { width, alignment } }
 
 pub fn Card.add_text(edit self, text: Str, style: Style, color: Str) {
+  if @height > 0 { @height += paragraph_gap }
   x = if @alignment is :center { @width / 2 } else { 0 }
   lines = style.wrap(text, @width)
   @parts.push(paragraph(lines, x, @height, style, color))

@@ -7,8 +7,8 @@ pub const knot = "#27364f"
 
 pub const cause_cloth = "#e4eefa"
 pub const cause_trim = "#2f5d94"
-pub const consequence_cloth = "#e3f3ee"
-pub const consequence_trim = "#26705f"
+pub const consequence_cloth = "#eeeaf7"
+pub const consequence_trim = "#5b4a96"
 
 // Red is kept for flags.
 pub const alarm = "#c0262d"

@@ -8,15 +8,16 @@ import ./plan { Plan, RiskPath, SafeguardId, number_of }
 import ./wing { Wing }
 
 const padding = 10
-const strip_width = 30  // The dark edge of a box, which has its number.
+const band_height = 20  // The dark top of a box, which has its number.
 const min_row_height = 52
 
 pub data WingPicture { frame: Frame, markup: Html }
 
 pub fn draw_wing(plan: Plan, side: Side, knot_radius: Int) -> WingPicture {
-  (paths, cloth, trim) = match side {
-    :causes => (plan.causes, palette.cause_cloth, palette.cause_trim)
-    :consequences => (plan.consequences, palette.consequence_cloth, palette.consequence_trim)
+  (paths, caption, cloth, trim) = match side {
+    :causes => (plan.causes, "Causes", palette.cause_cloth, palette.cause_trim)
+    :consequences =>
+      (plan.consequences, "Consequences", palette.consequence_cloth, palette.consequence_trim)
   }
 
   wing = Wing(paths)
@@ -24,6 +25,7 @@ pub fn draw_wing(plan: Plan, side: Side, knot_radius: Int) -> WingPicture {
   frame = Frame(side, row_heights, wing.column_count(), knot_radius)
 
   var markup = draw_cloth(frame, cloth)
+  markup.add(draw_caption(caption, frame, trim))
   for row, path in wing.rows { markup.add(draw_path(plan, path, frame, row, trim)) }
   for span in wing.spans {
     markup.add(draw_box(plan, span.safeguard, frame.box(span), trim))
@@ -34,12 +36,15 @@ pub fn draw_wing(plan: Plan, side: Side, knot_radius: Int) -> WingPicture {
 
 fn row_height(plan: Plan, path: RiskPath) -> Int {
   var tallest = label_card(plan, path).height
-  for id in path.safeguards { tallest = max(tallest, box_card(plan, id).height) }
+  for id in path.safeguards {
+    tallest = max(tallest, band_height + box_card(plan, id).height)
+  }
+
   max(tallest + 2 * padding, min_row_height)
 }
 
 fn label_card(plan: Plan, path: RiskPath) -> Card {
-  var card = Card(label_width - 3 * padding)
+  var card = Card(label_width - 2 * padding)
   card.add_text(path.name, :name, palette.paper)
   match flag_for(path, plan.safeguards) {
     none => {}
@@ -54,7 +59,7 @@ fn label_card(plan: Plan, path: RiskPath) -> Card {
 }
 
 fn box_card(plan: Plan, id: SafeguardId) -> Card {
-  var card = Card(box_width - strip_width - 2 * padding)
+  var card = Card(box_width - 2 * padding)
   card.add_text(plan.safeguards[id].name, :body, palette.ink)
   card.add_tags(plan, plan.safeguards[id].relies_on)
   card
@@ -69,6 +74,14 @@ fn draw_cloth(frame: Frame, color: Str) -> Html {
     + "C{bulge} {-far} {bulge} {far} {outer} {far}"
     + "L{inner} {near}C{bend} {near - 12} {bend} 20 0 20Z"
   "<path d='{outline}' fill='{color}'/>\n"
+}
+
+// The caption stands in the flare of the cloth, above the labels.
+fn draw_caption(caption: Str, frame: Frame, color: Str) -> Html {
+  var card = Card(label_width, :center)
+  card.add_text(caption, :heading, color)
+  x = frame.outer_x() - frame.side.sign * (geometry.rim + label_width / 2)
+  card.draw_centered(x, -frame.inner_reach() - padding)
 }
 
 // Draws the line from the label to the knot, and the label over it.
@@ -89,7 +102,7 @@ fn draw_path(plan: Plan, path: RiskPath, frame: Frame, row: Int, trim: Str) -> H
     rounded(label, fill, fill),
     label_card(plan, path).draw_centered(x, y),
   ]
-  if is_flagged { parts.push(draw_flag(label.right() - 3, label.top + 3)) }
+  if is_flagged { parts.push(draw_flag(label.right(), label.top)) }
   "<g class='path'>{parts}</g>\n"
 }
 
@@ -102,14 +115,14 @@ fn draw_flag(x: Int, y: Int) -> Html {
 }
 
 fn draw_box(plan: Plan, id: SafeguardId, box: Rect, trim: Str) -> Html {
-  strip = Rect { ..box, width: strip_width }
-  var number = Card(strip_width, :center)
+  band = Rect { ..box, height: band_height }
+  var number = Card(box.width, :center)
   number.add_text("{number_of(id)}", :name, palette.paper)
   parts: List<Html> = [
     rounded(box, palette.paper, trim),
-    rounded(strip, trim, trim),
-    number.draw_centered(strip.center_x(), box.center_y()),
-    box_card(plan, id).draw_centered(box.center_x() + strip_width / 2, box.center_y()),
+    rounded(band, trim, trim),
+    number.draw_centered(band.center_x(), band.center_y()),
+    box_card(plan, id).draw_centered(box.center_x(), box.center_y() + band_height / 2),
   ]
   "<g class='safeguard'>{parts}</g>\n"
 }
