@@ -7,6 +7,7 @@ pub const rim = 24  // The cloth that shows around the rows.
 const row_gap = 20
 const column_gap = 26
 const min_fan_width = 110
+const min_reach = 50  // A wing with no rows still keeps its shape.
 const flare = 100
 
 pub data Rect { left: Int, top: Int, width: Int, height: Int }
@@ -36,7 +37,7 @@ pub fn Frame.new(side: Side, row_heights: [Int], column_count: Int, knot_radius:
 }
 
 // How far the cloth reaches above and below the knot's center, at `inner_x` and at `outer_x`.
-pub fn Frame.inner_reach(self) -> Int { rim - @row_edges[0] }
+pub fn Frame.inner_reach(self) -> Int { max(rim - @row_edges[0], min_reach) }
 pub fn Frame.outer_reach(self) -> Int { @inner_reach() + flare }
 
 // Where the rows end, and the paths start to bend toward the knot. A tall wing needs more room.

@@ -5,7 +5,7 @@ import ./flags { flag_for }
 import ./palette
 import ./plan { Plan, SafeguardId, ServiceId, number_of }
 
-const entry_width = 250
+const entry_width = 290
 const gap = 24
 
 pub data KeyPicture { height: Int, markup: Html }
@@ -49,7 +49,12 @@ fn service_entry(plan: Plan, service: ServiceId, exposed_paths: Int) -> Card {
     if safeguard.relies_on.has(service) { numbers.push("{number_of(id)}") }
   }
 
-  disabled = if numbers.is_empty() { "nothing" } else { numbers.join(", ") }
+  disabled = match numbers {
+    [] => "nothing"
+    [number] => "safeguard {number}"
+    else => "safeguards {numbers.join(", ")}"
+  }
+
   var card = Card(entry_width)
   card.add_tags(plan, [service])
   card.add_text("Losing it disables {disabled}", :body, palette.ink)

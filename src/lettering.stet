@@ -14,7 +14,7 @@ pub table Style | size: Int | is_bold: Bool {
 
 pub fn Style.line_height(self) -> Int { @size * 13 / 10 }
 
-// An estimate in pixels. It errs on the wide side, since the viewer chooses the font.
+// An estimate in pixels. It can't be exact, since the viewer chooses the font.
 pub fn Style.width_of(self, text: Str) -> Int {
   hundredths = unicode.nfd(text).char_list().sum(advance)
   weight_percent = if @is_bold { 110 } else { 100 }
@@ -31,7 +31,7 @@ fn advance(char: Char) -> Int {
     ' '..='~' => 56
     else => match unicode.char_width(char) {
       0 => 0
-      1 => 85
+      1 => if unicode.is_lower(char) { 64 } else { 85 }
       else => 125
     }
   }

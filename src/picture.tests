@@ -141,12 +141,14 @@ test "the header counts the flags, and the key says what each lost service would
   svg = draw(drawn)
   expect svg.contains(">3 of 5 paths flagged<")
   expect groups(svg, "key").map(words_in) == [
-    "power Losing it disables 1, 2 and leaves 2 paths unprotected",
-    "phone Losing it disables 3",
+    "power Losing it disables safeguards 1, 2 and leaves 2 paths unprotected",
+    "phone Losing it disables safeguard 3",
     "staff Losing it disables nothing",
     "On no path 5. E",
   ]
 }
+
+test "a side with no paths says so" { expect draw(plan_of([[0]], [])).count(">None listed<") == 1 }
 
 test "the title and the event are shown, without anything that would break the XML" {
   svg = draw(Plan { title: "Q&A\u{1}", event: "</title>" })

@@ -3,6 +3,7 @@ import markup
 import ./card { Card }
 import ./flags { flag_for }
 import ./geometry { Frame, Rect, Side, box_width, label_width }
+import ./lettering { Style }
 import ./palette
 import ./plan { Plan, RiskPath, SafeguardId, number_of }
 import ./wing { Wing }
@@ -25,7 +26,8 @@ pub fn draw_wing(plan: Plan, side: Side, knot_radius: Int) -> WingPicture {
   frame = Frame(side, row_heights, wing.column_count(), knot_radius)
 
   var markup = draw_cloth(frame, cloth)
-  markup.add(draw_caption(caption, frame, trim))
+  markup.add(draw_note(caption, :heading, frame, -frame.inner_reach() - padding, trim))
+  if paths.is_empty() { markup.add(draw_note("None listed", :body, frame, 0, trim)) }
   for row, path in wing.rows { markup.add(draw_path(plan, path, frame, row, trim)) }
   for span in wing.spans {
     markup.add(draw_box(plan, span.safeguard, frame.box(span), trim))
@@ -76,12 +78,12 @@ fn draw_cloth(frame: Frame, color: Str) -> Html {
   "<path d='{outline}' fill='{color}'/>\n"
 }
 
-// The caption stands in the flare of the cloth, above the labels.
-fn draw_caption(caption: Str, frame: Frame, color: Str) -> Html {
+// Writes on the cloth, in the column of labels.
+fn draw_note(text: Str, style: Style, frame: Frame, y: Int, color: Str) -> Html {
   var card = Card(label_width, :center)
-  card.add_text(caption, :heading, color)
+  card.add_text(text, style, color)
   x = frame.outer_x() - frame.side.sign * (geometry.rim + label_width / 2)
-  card.draw_centered(x, -frame.inner_reach() - padding)
+  card.draw_centered(x, y)
 }
 
 // Draws the line from the label to the knot, and the label over it.
