@@ -16,3 +16,20 @@
 6. Neighboring paths share as many boxes as their orders allow, and moving the paths never takes
    more boxes than leaving them as I listed them.
 7. A misspelled name never hides a flag.
+
+## Other rules
+- Fewer boxes count for more than a narrow picture, so paths that share safeguards in a long chain
+  make a wide one.
+- The paths stay in the given order unless another order is found to take fewer boxes.
+- A repeated safeguard slides into the column of its rightmost box on that side, if nothing is in
+  the way.
+- A safeguard may be on both sides, or twice on one path. A box never spans the two sides.
+- A safeguard that's on no path keeps its number, and the key lists it under "On no path".
+- A side with no paths is drawn with the words "None listed".
+- The key says which safeguards each service would disable, and how many paths that leaves
+  unprotected. It doesn't count paths that had no safeguards to begin with.
+- A plan is UTF-8. Keywords and names ignore case and extra spaces, and a name may be used above its
+  declaration. A comment takes a whole line. A service's name can't have a comma.
+- Two paths may have the same name, but two safeguards or two services may not.
+- Flags don't change the exit code.
+- `--out` replaces its file all at once, and may not name the same file as PLAN.
