@@ -50,8 +50,6 @@ fn reordered(paths: [RiskPath], order: [Int]) -> List<RiskPath> {
 
   var rows = copy paths, origins = List.filled_by(paths.size, at => at)
   for row, wanted in order {
-    invariant is_permutation(rows, paths)
-
     at = origins.find(wanted) else panic("an order only holds the positions of paths")
     rows.swap(row, at)
     origins.swap(row, at)

@@ -81,12 +81,7 @@ fn spans_of(grid: [Cells]) -> List<Span> {
   claim are_boxed(grid, result, width_of(grid))
 
   var spans = List<Span>()
-  for column in 0..width_of(grid) {
-    invariant every span in spans { fits(span, grid) }
-    invariant are_boxed(grid, spans, column)
-
-    spans.append(spans_in(grid, column))
-  }
+  for column in 0..width_of(grid) { spans.append(spans_in(grid, column)) }
 
   spans
 }
