@@ -1,3 +1,6 @@
+import random { Rng }
+import ./samples { one_of, plan_from }
+
 const library: [u8] = embed "../examples/library.txt"
 
 fn refusal(text: Str) -> Text {
@@ -73,4 +76,87 @@ test "a damaged plan is refused, or has no dangling ids" (position: u16, new_byt
   parsed = parse(input.utf8_lossy()) catch _ { return }
   expect parsed.paths().all(path => path.safeguards.all(id => id < parsed.safeguards.size))
   expect parsed.safeguards.all(guard => guard.relies_on.all(id => id < parsed.services.size))
+}
+
+// Writes a plan as someone might: with its kinds of entry mixed, and its lists over several lines.
+fn lines_of(plan: Plan, edit rng: Rng) -> List<Text> {
+  var kinds: List<List<List<Text>>> = [
+    [["event: {plan.event}"]],
+    if plan.title is some(title) { [["title: {title}"]] } else { [] },
+    list_lines("services:", plan.services, edit rng).map(line => [line]),
+    plan.safeguards.map(safeguard => {
+      var needs = safeguard.relies_on.map(id => plan.services[id])
+      if not needs.is_empty() and rng.chance(0.3) { needs.push(one_of(edit rng, needs)) }
+      rng.shuffle(edit needs)
+      ["safeguard: {safeguard.name}"] + list_lines("relies on:", needs, edit rng)
+    }),
+    plan.causes.map(path => path_lines(plan, "cause:", path)),
+    plan.consequences.map(path => path_lines(plan, "consequence:", path)),
+  ]
+
+  var lines = List<Text>()
+  while kinds.any(entries => not entries.is_empty()) {
+    edit entries = kinds[rng.below(kinds.size)]
+    if not entries.is_empty() { lines.append(entries.remove(0)) }
+  }
+
+  lines
+}
+
+fn list_lines(keyword: Str, names: [Text], edit rng: Rng) -> List<Text> {
+  names.chunks(one_of(edit rng, [1, 2, 100])).map(some_names => "{keyword} {some_names.join(", ")}")
+}
+
+fn path_lines(plan: Plan, keyword: Str, path: RiskPath) -> List<Text> {
+  ["{keyword} {path.name}"] + path.safeguards.map(id => "- {plan.safeguards[id].name}")
+}
+
+test "a plan reads back as it was written" (seed: u32) {
+  written = plan_from(seed)
+  var rng = random.stream(seed, 1), text = ""
+  for line in lines_of(written, edit rng) {
+    text.add(one_of(edit rng, ["", "  ", "\t", "\n", "# cause: Not this\n", "  # - Nor this\n"]))
+    text.add(if line.starts_with("-") and rng.chance(0.3) { line.upper_ascii() } else { line })
+    text.add(one_of(edit rng, ["\n", " \n", "\r\n"]))
+  }
+
+  expect parse(text) == written
+}
+
+test "nothing is dropped from a long list" {
+  ids = List.filled_by(300, id => Size(id))
+  written = Plan {
+    event: "Event",
+    services: ids.map(id => "service {id}"),
+    safeguards: ids.map(id => Safeguard {
+      name: "guard {id}",
+      relies_on: if id == 0 { ids } else { [id] },
+    }),
+    causes: ids.map(id => RiskPath {
+      name: "same",
+      safeguards: if id == 0 { ids } else { [id, id] },
+    }),
+    consequences: [RiskPath { name: "same", safeguards: ids.reversed() }],
+  }
+
+  var rng = random.new(each(0..4))
+  expect parse(lines_of(written, edit rng).join("\n")) == written
+}
+
+test "a slip in any use of a name is refused at its line" (seed: u32) {
+  var rng = random.stream(seed, 1)
+  var lines = lines_of(plan_from(seed), edit rng)
+  uses = List
+    .filled_by(lines.size, at => at)
+    .filter(at => lines[at].starts_with("-") or lines[at].starts_with("relies on:"))
+  at = rng.choice(uses) else return
+
+  // One name gains a letter or loses its last one.
+  var parts = lines[at].split(',').map(part => Text(part))
+  edit part = parts[rng.below(parts.size)]
+  if rng.chance(0.5) { part.push('x') } else { _ = part.pop() }
+  lines[at] = parts.join(",")
+
+  message = refusal(lines.join("\n"))
+  expect message.starts_with("{at + 1}: the ") and message.ends_with("isn't declared")
 }

@@ -1,5 +1,6 @@
-// Small generated paths, and a slow model, for the tests of several modules.
-import ./plan { RiskPath, SafeguardId }
+// Generated paths and plans, and slow models, for the tests of several modules.
+import random { Rng }
+import ./plan { Plan, RiskPath, Safeguard, SafeguardId }
 
 // With so few safeguards, generated paths often share them, cross and repeat.
 pub type FewIds = Int where 0 <= it < 5
@@ -32,3 +33,53 @@ pub fn shared_by_neighbors(paths: [RiskPath]) -> Int {
 
   total
 }
+
+// A whole plan, which may have long names, long paths and more services than there are colors.
+// No two of its names are the same.
+pub fn plan_from(seed: u32) -> Plan {
+  var rng = random.new(seed)
+  max_words = one_of(edit rng, [1, 4, 16])
+  var plan = Plan { event: name_from(edit rng, "Event", 3 * max_words) }
+  if rng.chance(0.5) { plan.title = name_from(edit rng, "Title", 3 * max_words) }
+
+  service_count = one_of(edit rng, [0, 1, 3, 10])
+  plan.services = List.filled_by(service_count, id => name_from(edit rng, "s{id}s", max_words / 2))
+
+  // If safeguards rely on most services, even a long path is often flagged, and for several.
+  need_chance = one_of(edit rng, [0.2, 0.6, 0.9])
+  for id in 0..one_of(edit rng, [1, 4, 12]) {
+    var safeguard = Safeguard { name: name_from(edit rng, "G{id}g", max_words) }
+    for service in 0..plan.services.size {
+      if rng.chance(need_chance) { safeguard.relies_on.push(service) }
+    }
+
+    plan.safeguards.push(safeguard)
+  }
+
+  plan.causes = paths_from(edit rng, "Cause", plan.safeguards.size, max_words)
+  plan.consequences = paths_from(edit rng, "Harm", plan.safeguards.size, max_words)
+  plan
+}
+
+fn paths_from(edit rng: Rng, kind: Str, safeguard_count: Int, max_words: Int) -> List<RiskPath> {
+  max_length = one_of(edit rng, [1, 3, 8])
+
+  // A side of 18 gets the search that's for many paths.
+  List.filled_by(one_of(edit rng, [0, 1, 2, 4, 7, 18]), at => RiskPath {
+    name: name_from(edit rng, "{kind}{at}p", max_words),
+    safeguards: List.filled_by(rng.below(max_length + 1), _ => Size(rng.below(safeguard_count))),
+  })
+}
+
+const words: List<Text> = [
+  "a", "door", "can't", "EMERGENCY", "WWW", "illicit", "R&D", "<b>", "#2", "-", "cause:", "24/7",
+  "(manned)", "\"off\"", "electromagnetically-operated",
+]
+
+fn name_from(edit rng: Rng, first_word: Str, max_words: Int) -> Text {
+  var name: Text = first_word
+  for _ in 0..rng.below(max_words + 1) { name.add(" {one_of(edit rng, words)}") }
+  name
+}
+
+pub fn one_of<T: Copy>(edit rng: Rng, choices: [T]) -> T { choices[rng.below(choices.size)] }
