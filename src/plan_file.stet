@@ -72,7 +72,7 @@ pub fn parse(text: Str) -> Plan {
 
 fn read_entries(text: Str) -> List<Entry> {
   var entries = List<Entry>()
-  for index, written in text.trim_prefix("\u{feff}").lines() {
+  for index, written in split_lines(text) {
     line = read_line(index + 1, written) else continue
     above = entries.last()?.heading.keyword
     if line.keyword is :relies_on and above is not some(:safeguard) {
@@ -91,6 +91,16 @@ fn read_entries(text: Str) -> List<Entry> {
   }
 
   entries
+}
+
+// Besides LF and CR LF, Unicode has these, which text pasted from other programs may hold. If one
+// were read as a space, the line after it would vanish into a name or a comment.
+const other_line_breaks: List<Text> = ["\r", "\u{b}", "\u{c}", "\u{85}", "\u{2028}", "\u{2029}"]
+
+fn split_lines(text: Str) -> List<Text> {
+  var plain = text.replace("\r\n", "\n")
+  for line_break in other_line_breaks { plain = plain.replace(line_break, "\n") }
+  plain.lines().map(line => Text(line))  // This also drops a byte-order mark.
 }
 
 // Returns none for a blank line or a comment.

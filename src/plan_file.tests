@@ -42,6 +42,14 @@ test "case, spacing, line endings and a byte-order mark make no difference" {
   expect parse(untidy) == parse(plain)
 }
 
+test "every kind of line break ends a line, so a comment can't swallow the next one" {
+  lines = ["event: E", "services: power", "safeguard: S", "# On the mains", "relies on: power"]
+  line_break = each("\n", "\r\n", "\r", "\u{b}", "\u{c}", "\u{85}", "\u{2028}", "\u{2029}")
+  text = lines.join(line_break)
+  expect parse(text).safeguards == [Safeguard { name: "S", relies_on: [0] }]
+  expect refusal(text + line_break + "oops").starts_with("6: ")
+}
+
 test "a misspelled name is refused" {
   expect refusal("event: E\nservices: power\nsafeguard: S\nrelies on: powr")
     == `4: the service "powr" isn't declared`
