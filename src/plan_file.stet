@@ -5,6 +5,8 @@
 import unicode
 import ./plan { Plan, RiskPath, Safeguard, ServiceId }
 
+part plan_file_rules
+
 pub data Mistake { line_number: Int?, message: Text }
 
 pub fn Mistake.describe(self) -> Text {
@@ -29,38 +31,60 @@ fn Line.mistake(self, message: Str) -> Mistake { Mistake { line_number: @number,
 // A line, and the lines below it that add to it.
 data Entry { heading: Line, details: List<Line> = [] }
 
-// The declared names of one kind, whose ids count up from 0.
-type Names { kind: Str, ids: Map<Text, Size> = Map() }
+// The declared names of one kind. A name's id is its position.
+type Names { kind: Str, declared: List<Text> = [], ids: Map<Text, Size> = Map() }
+  claim every key, id in @ids { id < @declared.size and has_key(@declared[id], key) }
 
 fn Names.declare(edit self, name: Str, line: Line) {
+  claim if succeeds { @declared == old @declared + [name] }
+
   key = unicode.name_key(name)
   if @ids.has(key) {
     fail line.mistake("the {@kind} \"{name}\" is declared twice")
   }
 
-  @ids[key] = @ids.size
+  @ids[key] = @declared.size
+  @declared.push(name)
 }
 
 fn Names.id_of(self, name: Str, line: Line) -> Size {
+  // An id is only given for the name that was asked for.
+  claim if succeeds {
+    result < @declared.size and is_same_name(name, @declared[result])
+  }
+
   @ids.get(unicode.name_key(name)) else fail line.mistake("the {@kind} \"{name}\" isn't declared")
 }
 
 pub fn parse(text: Str) -> Plan {
-  entries = read_entries(text)
+  claim if succeeds { is_plan_of(group(read_lines(split_lines(text))), result) }
+
+  plan_of(group(read_lines(split_lines(text))))
+}
+
+fn plan_of(entries: [Entry]) -> Plan {
+  claim if succeeds { is_plan_of(entries, result) }
+
   event = only_value(entries, :event)
     else fail Mistake { line_number: none, message: "the plan needs an \"event:\" line" }
   var plan = Plan { title: only_value(entries, :title), event }
 
   var services = Names { kind: "service" }
   for entry in entries_of(entries, :services) {
-    for name in entry.heading.names() {
-      services.declare(name, entry.heading)
-      plan.services.push(name)
-    }
+    for name in entry.heading.names() { services.declare(name, entry.heading) }
   }
 
+  plan.services = services.declared
+
   var safeguards = Names { kind: "safeguard" }
-  for entry in entries_of(entries, :safeguard) {
+  declarations = entries_of(entries, :safeguard)
+  for at, entry in declarations {
+    invariant plan.safeguards.size == at
+    invariant safeguards.declared == plan.safeguards.map(each => each.name)
+    invariant every id, safeguard in plan.safeguards {
+      is_safeguard_of(declarations[id], safeguard, services.declared)
+    }
+
     safeguards.declare(entry.heading.value, entry.heading)
     plan.safeguards.push(entry.to_safeguard(services))
   }
@@ -70,10 +94,47 @@ pub fn parse(text: Str) -> Plan {
   plan
 }
 
-fn read_entries(text: Str) -> List<Entry> {
+fn read_lines(written: [Text]) -> List<Line> {
+  // Each line is understood and kept, in its place, unless it's blank or a comment.
+  claim if succeeds {
+    every index in 0..written.size {
+      read_line(index + 1, written[index]) returns found
+        and if found is some(line) { result.has(line) }
+    }
+  }
+
+  claim if succeeds {
+    every at in 1..result.size { result[at - 1].number < result[at].number }
+  }
+
+  claim if succeeds {
+    every line in result {
+      1 <= line.number <= written.size and read_line(line.number, written[line.number - 1]) == line
+    }
+  }
+
+  var lines = List<Line>()
+  for index, text in written {
+    if read_line(index + 1, text) is some(line) { lines.push(line) }
+  }
+
+  lines
+}
+
+fn group(lines: [Line]) -> List<Entry> {
+  // No line is lost, repeated or moved, so each one adds to the heading that's nearest above it.
+  claim if succeeds {
+    result.flat_map(entry => [entry.heading] + entry.details) == lines
+  }
+
+  claim if succeeds {
+    every entry in result { is_well_formed(entry) }
+  }
+
   var entries = List<Entry>()
-  for index, written in split_lines(text) {
-    line = read_line(index + 1, written) else continue
+  for at, line in lines {
+    invariant entries.flat_map(entry => [entry.heading] + entry.details) == lines[..at]
+
     above = entries.last()?.heading.keyword
     if line.keyword is :relies_on and above is not some(:safeguard) {
       fail line.mistake("\"relies on:\" belongs below a \"safeguard:\" line")
@@ -131,21 +192,40 @@ fn only_value(entries: [Entry], keyword: Keyword) -> Text? {
 }
 
 fn Line.names(self) -> List<Str> {
+  claim if succeeds {
+    result.size == @value.parts(',').size
+      and every at, name in result { name == @value.parts(',')[at].trim() }
+  }
+
   names = @value.split(',').map(name => name.trim())
   if names.has("") { fail @mistake("a name is missing beside a comma") }
   names
 }
 
 fn Entry.to_safeguard(self, services: Names) -> Safeguard {
+  claim if succeeds { is_safeguard_of(self, result, services.declared) }
+
   var relies_on = List<ServiceId>()
-  for line in @details {
-    for name in line.names() { relies_on.push_unique(services.id_of(name, line)) }
+  for done, line in @details {
+    invariant has_all_listed(relies_on, @details[..done], services.declared)
+    invariant are_all_listed(relies_on, @details, services.declared)
+
+    names = line.names()
+    for at, name in names {
+      invariant has_all_listed(relies_on, @details[..done], services.declared)
+      invariant are_all_listed(relies_on, @details, services.declared)
+      invariant every earlier in names[..at] { has_named(relies_on, earlier, services.declared) }
+
+      relies_on.push_unique(services.id_of(name, line))
+    }
   }
 
   Safeguard { name: @heading.value, relies_on: relies_on.sorted() }
 }
 
 fn Entry.to_path(self, safeguards: Names) -> RiskPath {
+  claim if succeeds { is_path_of(self, result, safeguards.declared) }
+
   RiskPath {
     name: @heading.value,
     safeguards: @details.map(line => safeguards.id_of(line.value, line)),

@@ -1,0 +1,78 @@
+// What it means for a plan to have been read faithfully. Only claims use these.
+part of plan_file
+
+// Whether the plan has just the paths and safeguards that the entries list, in that order.
+spec fn is_plan_of(entries: [Entry], plan: Plan) -> Bool {
+  safeguard_names = plan.safeguards.map(safeguard => safeguard.name)
+  declarations = listed(entries, :safeguard)
+  are_paths_of(listed(entries, :cause), plan.causes, safeguard_names)
+    and are_paths_of(listed(entries, :consequence), plan.consequences, safeguard_names)
+    and plan.safeguards.size == declarations.size
+    and every id, safeguard in plan.safeguards {
+      is_safeguard_of(declarations[id], safeguard, plan.services)
+    }
+}
+
+spec fn listed(entries: [Entry], keyword: Keyword) -> [Entry] {
+  entries.filter(entry => entry.heading.keyword == keyword)
+}
+
+spec fn are_paths_of(entries: [Entry], paths: [RiskPath], safeguards: [Text]) -> Bool {
+  paths.size == entries.size
+    and every at, path in paths { is_path_of(entries[at], path, safeguards) }
+}
+
+// Whether the path has just the safeguards that its entry lists, in that order.
+spec fn is_path_of(entry: Entry, path: RiskPath, safeguards: [Text]) -> Bool {
+  path.name == entry.heading.value
+    and path.safeguards.size == entry.details.size
+    and every at, id in path.safeguards {
+      id < safeguards.size and is_same_name(entry.details[at].value, safeguards[id])
+    }
+}
+
+// Whether the safeguard relies on all the services that its entry lists, and on no others.
+spec fn is_safeguard_of(entry: Entry, safeguard: Safeguard, services: [Text]) -> Bool {
+  safeguard.name == entry.heading.value
+    and has_all_listed(safeguard.relies_on, entry.details, services)
+    and are_all_listed(safeguard.relies_on, entry.details, services)
+}
+
+spec fn has_all_listed(ids: [ServiceId], lines: [Line], services: [Text]) -> Bool {
+  every line in lines {
+    line.names() returns names and every name in names { has_named(ids, name, services) }
+  }
+}
+
+spec fn has_named(ids: [ServiceId], name: Str, services: [Text]) -> Bool {
+  any id in ids { id < services.size and is_same_name(name, services[id]) }
+}
+
+spec fn are_all_listed(ids: [ServiceId], lines: [Line], services: [Text]) -> Bool {
+  every id in ids {
+    id < services.size and any line in lines { lists(line, services[id]) }
+  }
+}
+
+spec fn lists(line: Line, service: Str) -> Bool {
+  line.names() returns names and any name in names { is_same_name(name, service) }
+}
+
+spec fn has_key(name: Str, key: Str) -> Bool {
+  unicode.name_key(name) returns _ and unicode.name_key(name) == key
+}
+
+spec fn is_same_name(a: Str, b: Str) -> Bool {
+  unicode.name_key(a) returns _ and has_key(b, unicode.name_key(a))
+}
+
+// Whether the entry begins with a heading, and has only the kind of line that belongs below it.
+spec fn is_well_formed(entry: Entry) -> Bool {
+  entry.heading.keyword is not :relies_on | :item and every line in entry.details {
+    match entry.heading.keyword {
+      :safeguard => line.keyword is :relies_on
+      :cause | :consequence => line.keyword is :item
+      else => false
+    }
+  }
+}
