@@ -1,5 +1,5 @@
 // Decides which paths are flagged.
-import ./plan { RiskPath, Safeguard, ServiceId }
+import ./plan { Plan, RiskPath, Safeguard, ServiceId }
 
 pub type Flag =
   | no_safeguards
@@ -36,4 +36,42 @@ pub fn flag_for(path: RiskPath, safeguards: [Safeguard]) -> Flag? {
   })
 
   if common.is_empty() { none } else { :all_rely_on(common) }
+}
+
+pub fn flagged_count(plan: Plan) -> Int {
+  claim result == (plan.causes + plan.consequences).count(path => is_weak(path, plan.safeguards))
+
+  plan.paths().count(path => flag_for(path, plan.safeguards) is not none)
+}
+
+spec fn is_weak(path: RiskPath, safeguards: [Safeguard]) -> Bool {
+  path.safeguards.size == 0 or any lost: ServiceId { all_rely_on(path, safeguards, lost) }
+}
+
+// For each service, how many paths would lose all their safeguards with it. A path that had none to
+// begin with isn't counted.
+pub fn exposed_counts(plan: Plan) -> List<Int> {
+  claim result.size == plan.services.size and every lost in 0..plan.services.size {
+    result[lost]
+      == (plan.causes + plan.consequences).count(path => is_exposed(path, plan.safeguards, lost))
+  }
+
+  paths = plan.paths()
+  var counts = List.filled(plan.services.size, 0)
+  for done, path in paths {
+    invariant counts.size == plan.services.size and every lost in 0..plan.services.size {
+      counts[lost] == paths[..done].count(earlier => is_exposed(earlier, plan.safeguards, lost))
+    }
+
+    some(:all_rely_on(services)) = flag_for(path, plan.safeguards) else continue
+    for lost in 0..counts.size {
+      if services.has(lost) { counts[lost] += 1 }
+    }
+  }
+
+  counts
+}
+
+spec fn is_exposed(path: RiskPath, safeguards: [Safeguard], lost: ServiceId) -> Bool {
+  path.safeguards.size > 0 and all_rely_on(path, safeguards, lost)
 }

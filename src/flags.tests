@@ -29,3 +29,19 @@ test "a safeguard on another path is no help" {
   safeguards = [Safeguard { name: "bar" }, Safeguard { name: "button", relies_on: [power] }]
   expect flag_for(RiskPath { name: "jam", safeguards: [1] }, safeguards) == :all_rely_on([power])
 }
+
+test "a path counts under each service that would leave it unprotected, and is flagged once" {
+  counted = Plan {
+    event: "Event",
+    services: ["power", "internet", "phone"],
+    safeguards: [
+      Safeguard { name: "camera", relies_on: [power, internet] },
+      Safeguard { name: "help line", relies_on: [internet, phone] },
+    ],
+    causes: [RiskPath { name: "watched", safeguards: [0, 0] }, RiskPath { name: "bare" }],
+    consequences: [RiskPath { name: "both", safeguards: [0, 1] }],
+  }
+
+  expect exposed_counts(counted) == [1, 2, 0]
+  expect flagged_count(counted) == 3
+}

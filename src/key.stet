@@ -1,7 +1,7 @@
 // The key below the bow tie, which says what relies on each service and what losing it would do.
 import markup
 import ./card { Card }
-import ./flags { flag_for }
+import ./flags { exposed_counts }
 import ./palette
 import ./plan { Plan, SafeguardId, ServiceId, number_of }
 
@@ -30,14 +30,8 @@ pub fn draw_key(plan: Plan, left: Int, top: Int, width: Int) -> KeyPicture {
 }
 
 fn entries_for(plan: Plan) -> List<Card> {
-  var exposed_paths = List.filled(plan.services.size, 0), used = Set<SafeguardId>()
-  for path in plan.paths() {
-    used.extend(path.safeguards)
-    if flag_for(path, plan.safeguards) is some(:all_rely_on(services)) {
-      for service in services { exposed_paths[service] += 1 }
-    }
-  }
-
+  exposed_paths = exposed_counts(plan)
+  used = Set.of(plan.paths().flat_map(path => path.safeguards))
   var entries = List.filled_by(plan.services.size, id => service_entry(plan, id, exposed_paths[id]))
   if used.size < plan.safeguards.size { entries.push(unused_entry(plan, used)) }
   entries

@@ -1,7 +1,7 @@
 // Puts the whole picture together as an SVG document.
 import markup
 import ./card { Card }
-import ./flags { flag_for }
+import ./flags { flagged_count }
 import ./geometry { Rect }
 import ./key { draw_key }
 import ./lettering
@@ -53,10 +53,9 @@ fn draw_knot(event: Card, radius: Int) -> Html {
 fn header_card(plan: Plan, width: Int) -> Card {
   var card = Card(width, :center)
   if plan.title is some(title) { card.add_text(title, :title, palette.ink) }
-  paths = plan.paths()
-  flagged = paths.count(path => flag_for(path, plan.safeguards) is not none)
+  flagged = flagged_count(plan)
   card.add_text(
-    "{flagged.with_commas()} of {paths.size.with_noun("path", "paths")} flagged",
+    "{flagged.with_commas()} of {plan.paths().size.with_noun("path", "paths")} flagged",
     :heading,
     if flagged > 0 { palette.alarm } else { palette.faint_ink },
   )
