@@ -1,35 +1,7 @@
 // These tests read the SVG back, and judge it by what someone who looked at it would see.
 import ./plan { RiskPath, Safeguard }
 import ./samples { Rows, ids_of, paths_of }
-
-// A label or a box: its rectangle, and its lines of text joined by spaces.
-data Shape { rect: Rect, words: Text, source: Text }
-
-fn between(text: Str, opening: Str, closing: Str) -> Text {
-  rest = text.cut_text(opening).1 else panic("there's no {opening}")
-  rest.cut_text(closing).0
-}
-
-fn first_rect(source: Str) -> Rect {
-  tag = between(source, "<rect", ">")
-  [left, top, width, height] = ["x", "y", "width", "height"].filter_map(
-    name => between(tag, " {name}='", "'").to_int()
-  ) else panic("a rect has four numbers")
-  Rect { left, top, width, height }
-}
-
-fn words_in(source: Str) -> Text {
-  source.split_text("<text ").list()[1..].map(rest => between(rest, ">", "<")).join(" ")
-}
-
-fn groups(svg: Str, class: Str) -> List<Text> {
-  svg.split_text("<g class='{class}'>").list()[1..].map(rest => between(rest, "", "</g>\n"))
-}
-
-fn shapes(svg: Str, class: Str) -> List<Shape> {
-  groups(svg, class)
-    .map(source => Shape { rect: first_rect(source), words: words_in(source), source })
-}
+import ./viewer { view }
 
 fn plan_of(causes: Rows, consequences: Rows) -> Plan {
   Plan {
@@ -45,40 +17,40 @@ test "each path is drawn once, and its line meets just its own boxes, in order" 
   consequences: Rows,
 ) {
   drawn = plan_of(causes, consequences)
-  svg = draw(drawn)
+  drawing = view(draw(drawn))
   captions = ["1 A", "2 B", "3 C", "4 D", "5 E"]
   for (sign, paths) in [(-1, drawn.causes), (1, drawn.consequences)] {
-    labels = shapes(svg, "path").filter(label => label.rect.left.sign() == sign)
-    boxes = shapes(svg, "safeguard").filter(box => box.rect.left.sign() == sign)
+    labels = drawing.all("path").filter(label => label.outline().left.sign() == sign)
+    boxes = drawing.all("safeguard").filter(box => box.outline().left.sign() == sign)
     expect labels.size == paths.size
     for path in paths {
-      label = labels.first_where(shape => shape.words.cut(' ').0 == path.name)
+      label = labels.first_where(figure => figure.words().cut(' ').0 == path.name)
         else panic("a path is missing")
-      y = label.rect.center_y()
-      expect label.source.starts_with("<path d='M{label.rect.center_x()} {y}H")
+      route = label.all("path")[0].route()
+      y = label.outline().center().y
+      expect route[0] == label.outline().center() and route[1].y == y
       met = boxes
-        .filter(box => box.rect.top <= y <= box.rect.bottom())
-        .sorted_by(box => box.rect.left)
-      expect met.map(box => box.words).join(", ")
+        .filter(box => box.outline().top <= y <= box.outline().bottom)
+        .sorted_by(box => box.outline().left)
+      expect met.map(box => box.words()).join(", ")
         == path.safeguards.map(id => captions[id]).join(", ")
 
       // The line only bends once it's clear of every box.
-      bend = between(label.source, "H", "C").to_int() else panic("the line has no end")
-      expect boxes.all(box => min(box.rect.left.abs(), box.rect.right().abs()) >= bend * sign > 0)
+      bend = route[1].x
+      expect boxes.all(
+        box => min(box.outline().left.abs(), box.outline().right.abs()) >= bend * sign > 0
+      )
     }
   }
 }
 
 test "nothing overlaps, or leaves the page" (causes: Rows, consequences: Rows) {
-  svg = draw(plan_of(causes, consequences))
-  page = first_rect(svg)
-  rects = (shapes(svg, "path") + shapes(svg, "safeguard")).map(shape => shape.rect)
-  for at, a in rects {
-    expect page.left < a.left and a.right() < page.right()
-    expect page.top < a.top and a.bottom() < page.bottom()
-    for b in rects[..at] {
-      expect a.right() < b.left or b.right() < a.left or a.bottom() < b.top or b.bottom() < a.top
-    }
+  drawing = view(draw(plan_of(causes, consequences)))
+  expect drawing.figures[0].outline() == drawing.page
+  areas = (drawing.all("path") + drawing.all("safeguard")).map(figure => figure.outline())
+  for at, area in areas {
+    expect drawing.page.surrounds(area)
+    expect not areas[..at].any(other => other.touches(area))
   }
 }
 
@@ -96,7 +68,7 @@ test "a path is drawn flagged just when losing a service leaves it no safeguard"
     }
   }
 
-  labels = shapes(draw(drawn), "path")
+  labels = view(draw(drawn)).all("path")
   for at, row in rows {
     var fatal = List<Text>()
     for lost, name in drawn.services {
@@ -111,11 +83,11 @@ test "a path is drawn flagged just when losing a service leaves it no safeguard"
       "{at} Every safeguard relies on {fatal.join(" ")}"
     }
 
-    on_both_sides = labels.filter(label => label.words == caption)
+    on_both_sides = labels.filter(label => label.words() == caption)
     expect on_both_sides.size == 2
     for label in on_both_sides {
-      expect label.source.contains("class='flag'") == not fatal.is_empty()
-      expect (between(label.source, "stroke='", "'") == palette.alarm) == not fatal.is_empty()
+      expect label.has_flag() == not fatal.is_empty()
+      expect (label.all("path")[0].get("stroke") == palette.alarm) == not fatal.is_empty()
     }
   }
 }
@@ -123,10 +95,10 @@ test "a path is drawn flagged just when losing a service leaves it no safeguard"
 test "a box has a tag, in the service's color, for each thing that it relies on" {
   var drawn = Plan { ..plan_of([[0]], []), services: ["power", "phone", "staff"] }
   drawn.safeguards[0].relies_on = [0, 2]
-  [box] = shapes(draw(drawn), "safeguard") else panic("there's one box")
-  expect box.words == "1 A power staff"
-  expect box.source.contains(palette.of_service(2))
-  expect not box.source.contains(palette.of_service(1))
+  [box] = view(draw(drawn)).all("safeguard") else panic("there's one box")
+  expect box.words() == "1 A power staff"
+  expect box.all("rect")[2..].map(tag => tag.get("fill"))
+    == [palette.of_service(0), palette.of_service(2)]
 }
 
 test "the header counts the flags, and the key says what each lost service would do" {
@@ -140,7 +112,7 @@ test "the header counts the flags, and the key says what each lost service would
   drawn.safeguards[2].relies_on = [1]
   svg = draw(drawn)
   expect svg.contains(">3 of 5 paths flagged<")
-  expect groups(svg, "key").map(words_in) == [
+  expect view(svg).all("key").map(entry => entry.words()) == [
     "power Losing it disables safeguards 1, 2 and leaves 2 paths unprotected",
     "phone Losing it disables safeguard 3",
     "staff Losing it disables nothing",
@@ -153,6 +125,6 @@ test "a side with no paths says so" { expect draw(plan_of([[0]], [])).count(">No
 test "the title and the event are shown, without anything that would break the XML" {
   svg = draw(Plan { title: "Q&A\u{1}", event: "</title>" })
   expect svg.contains(">Q&amp;A\u{fffd}</text>")
-  expect groups(svg, "event").map(words_in) == ["&lt;/title&gt;"]
+  expect view(svg).all("event").map(knot => knot.words()) == ["</title>"]
   expect svg.count("</title>") == 1
 }
