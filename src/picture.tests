@@ -1,7 +1,7 @@
 // These tests read the SVG back, and judge it by what someone who looked at it would see.
 import ./plan { RiskPath, Safeguard }
-import ./samples { Rows, ids_of, paths_of }
-import ./viewer { view }
+import ./samples { Rows, ids_of, paths_of, plan_from }
+import ./viewer { Figure, view }
 
 fn plan_of(causes: Rows, consequences: Rows) -> Plan {
   Plan {
@@ -127,4 +127,115 @@ test "the title and the event are shown, without anything that would break the X
   expect svg.contains(">Q&amp;A\u{fffd}</text>")
   expect view(svg).all("event").map(knot => knot.words()) == ["</title>"]
   expect svg.count("</title>") == 1
+}
+
+// The tests below compare all that's written on the picture of a whole plan with a plain model.
+
+// A line may break inside a word, so texts are compared without their spaces.
+fn squeezed(text: Str) -> Text { text.replace(" ", "") }
+
+// The services whose loss would leave the path with none of the safeguards that it has.
+fn fatal_losses(plan: Plan, path: RiskPath) -> List<Text> {
+  var fatal = List<Text>()
+  for lost, name in plan.services {
+    working = path.safeguards.count(id => not plan.safeguards[id].relies_on.has(lost))
+    if working == 0 and path.safeguards.size > 0 { fatal.push(name) }
+  }
+
+  fatal
+}
+
+fn warning_for(plan: Plan, path: RiskPath) -> Text {
+  if path.safeguards.is_empty() { return "No safeguards" }
+  fatal = fatal_losses(plan, path)
+  if fatal.is_empty() { "" } else { "Every safeguard relies on {fatal.join(" ")}" }
+}
+
+fn box_words(plan: Plan, id: Int) -> Text {
+  safeguard = plan.safeguards[id]
+  "{id + 1} {safeguard.name} {safeguard.relies_on.map(service => plan.services[service]).join(" ")}"
+}
+
+fn key_words(plan: Plan) -> List<Text> {
+  paths = plan.causes + plan.consequences
+  ids = List.filled_by(plan.safeguards.size, id => Size(id))
+  var entries = List<Text>()
+  for lost, name in plan.services {
+    numbers = ids.filter(id => plan.safeguards[id].relies_on.has(lost)).map(id => "{id + 1}")
+    disabled = match numbers.size {
+      0 => "nothing"
+      1 => "safeguard"
+      else => "safeguards"
+    }
+
+    harm = match paths.count(path => fatal_losses(plan, path).has(name)) {
+      0 => ""
+      1 => "and leaves 1 path unprotected"
+      count => "and leaves {count} paths unprotected"
+    }
+
+    entries.push("{name} Losing it disables {disabled} {numbers.join(", ")} {harm}")
+  }
+
+  unused = ids
+    .filter(id => not paths.any(path => path.safeguards.has(id)))
+    .map(id => "{id + 1}. {plan.safeguards[id].name}")
+  if not unused.is_empty() { entries.push("On no path {unused.join(" ")}") }
+  entries
+}
+
+fn on_side(figures: [Figure], sign: Int) -> List<Figure> {
+  figures.filter(figure => figure.outline().left.sign() == sign)
+}
+
+test "each path of a whole plan shows its warning, and meets its numbered and tagged boxes" (
+  seed: u32,
+) {
+  drawn = plan_from(seed)
+  drawing = view(draw(drawn))
+  for (sign, paths) in [(-1, drawn.causes), (1, drawn.consequences)] {
+    labels = on_side(drawing.all("path"), sign)
+    boxes = on_side(drawing.all("safeguard"), sign).sorted_by(box => box.outline().left)
+    expect labels.size == paths.size
+    for path in paths {
+      warning = warning_for(drawn, path)
+      label = labels.first_where(
+        figure => squeezed(figure.words()) == squeezed(path.name + warning)
+      ) else panic("no label says just the path's name and its warning")
+      line = label.all("path")[0]
+      is_flagged = not warning.is_empty()
+      expect label.has_flag() == is_flagged
+      expect (label.all("rect")[0].get("fill") == palette.alarm) == is_flagged
+      expect (line.get("stroke") == palette.alarm) == is_flagged
+
+      y = line.route()[0].y
+      met = boxes.filter(box => box.outline().top <= y <= box.outline().bottom)
+      expect met.map(box => squeezed(box.words()))
+        == path.safeguards.map(id => squeezed(box_words(drawn, id)))
+    }
+  }
+}
+
+test "the header, the event, the captions and the key of a whole plan say what's so" (seed: u32) {
+  drawn = plan_from(seed)
+  drawing = view(draw(drawn))
+  expect drawing.all("key").map(entry => squeezed(entry.words()))
+    == key_words(drawn).map(entry => squeezed(entry))
+  expect drawing.all("event").map(knot => squeezed(knot.words())) == [squeezed(drawn.event)]
+
+  paths = drawn.causes + drawn.consequences
+  flagged = paths.count(path => not warning_for(drawn, path).is_empty())
+  noun = if paths.size == 1 { "path" } else { "paths" }
+  notes = drawing.all("").filter(figure => not figure.words().is_empty())
+  expect squeezed(notes[0].words())
+    == squeezed("{drawn.title else ""} {flagged} of {paths.size} {noun} flagged")
+
+  for (sign, caption, listed) in [
+    (-1, "Causes", drawn.causes),
+    (1, "Consequences", drawn.consequences),
+  ] {
+    here =
+      notes[1..].filter(note => note.marks[0].origin.x.sign() == sign).map(note => note.words())
+    expect here.join(", ") == if listed.is_empty() { "{caption}, None listed" } else { caption }
+  }
 }
