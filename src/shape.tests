@@ -1,7 +1,7 @@
 // These tests judge the lines and the outline of a picture: that it's a bow, tied at the event.
 import ./picture
 import ./samples { plan_from }
-import ./viewer { Area, Figure, Point, view }
+import ./viewer { Figure, Point, view }
 
 test "each line runs level from its label past every box, and then bends in to the event" (
   seed: u32,
@@ -66,7 +66,7 @@ test "each side's cloth flares out from the knot, and lies under its lines, labe
   expect cloths.map(side_of) == [-1, 1]
   for cloth in cloths {
     edge = cloth.marks[0].route()
-    expect edge.all(point => drawing.page.surrounds(area_of(point)))
+    expect edge.all(point => drawing.page.surrounds(point.area()))
 
     // The edge leaves the knot, and only widens until it's at its outer end.
     expect edge[0].x == 0 and -radius < edge[0].y < 0
@@ -78,7 +78,7 @@ test "each side's cloth flares out from the knot, and lies under its lines, labe
       area = figure.outline()
       if area.left.sign() != side_of(cloth) { continue }
       expect max(area.left.abs(), area.right.abs()) < edge[widest].x.abs()
-      var points = corners_of(area)
+      var points = area.corners()
       if figure.class == "path" {
         points.append(figure.marks[0].route().filter(point => point.x != 0))
       }
@@ -90,14 +90,6 @@ test "each side's cloth flares out from the knot, and lies under its lines, labe
 
 fn is_cloth(figure: Figure) -> Bool { figure.class == "" and figure.marks[0].tag == "path" }
 fn side_of(cloth: Figure) -> Int { cloth.marks[0].route().sum(point => point.x).sign() }
-
-fn area_of(point: Point) -> Area {
-  Area { left: point.x, top: point.y, right: point.x, bottom: point.y }
-}
-
-fn corners_of(area: Area) -> List<Point> {
-  [area.left, area.right].flat_map(x => [area.top, area.bottom].map(y => Point { x, y }))
-}
 
 // A point is inside a closed edge if a ray up from it crosses the edge an odd number of times.
 fn encloses(edge: [Point], point: Point) -> Bool {

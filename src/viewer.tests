@@ -1,5 +1,6 @@
 // Reads an SVG as a viewer would, for the tests of the picture. It shares no code with the drawing,
 // and panics at anything that it doesn't understand, so that nothing is passed over.
+import ./arial
 
 // A rect, circle, path or text. It has its own attributes, and those of the groups around it.
 pub data Mark { tag: Text, attributes: Map<Text, Text>, origin: Point, text: Text = "" }
@@ -105,9 +106,53 @@ pub fn Figure.outline(self) -> Area { @all("rect")[0].area() }
 
 pub fn Figure.has_flag(self) -> Bool { @marks.any(mark => mark.get("class") == "flag") }
 
+// The smallest area that holds the mark, apart from its stroke.
 pub fn Mark.area(self) -> Area {
-  (left, top) = (@origin.x + @number("x"), @origin.y + @number("y"))
-  Area { left, top, right: left + @number("width"), bottom: top + @number("height") }
+  if @tag == "path" { return around(@route().map(point => point.area())) }
+  if @tag == "circle" {
+    r = @number("r")
+    return Area {
+      left: @origin.x - r,
+      top: @origin.y - r,
+      right: @origin.x + r,
+      bottom: @origin.y + r,
+    }
+  }
+
+  (x, y) = (@origin.x + @number("x"), @origin.y + @number("y"))
+  if @tag == "rect" {
+    return Area { left: x, top: y, right: x + @number("width"), bottom: y + @number("height") }
+  }
+
+  size = @number("font-size")
+  width = arial.width_of(@text, size, @get("font-weight") == "bold")
+  left = match @get("text-anchor")[..] {
+    "start" => x
+    "middle" => x - width / 2
+    else => panic("an unknown anchor")
+  }
+
+  Area { left, top: y - arial.ascent(size), right: left + width, bottom: y + arial.descent(size) }
+}
+
+pub fn around(areas: [Area]) -> Area {
+  var all = areas[0]
+  for area in areas {
+    all = Area {
+      left: min(all.left, area.left),
+      top: min(all.top, area.top),
+      right: max(all.right, area.right),
+      bottom: max(all.bottom, area.bottom),
+    }
+  }
+
+  all
+}
+
+pub fn Point.area(self) -> Area { Area { left: @x, top: @y, right: @x, bottom: @y } }
+
+pub fn Area.corners(self) -> List<Point> {
+  [@left, @right].flat_map(x => [@top, @bottom].map(y => Point { x, y }))
 }
 
 pub fn Area.center(self) -> Point {

@@ -1,0 +1,149 @@
+// These tests judge whether everything on a picture can be read: that nothing spills out of its
+// box, is cut off by the page, or is hidden by something else.
+import ./picture
+import ./plan { Plan, RiskPath, Safeguard }
+import ./samples { plan_from }
+import ./viewer { Area, Figure, Mark, Point, around, view }
+
+test "everything on a generated plan's picture can be read" (seed: u32) {
+  expect_legible(plan_from(seed))
+}
+
+type Part = title | event | service | safeguard | path | unused_safeguard
+
+test "a very long name makes room for itself, whatever it names" {
+  long = each("the fire door ".repeat(150).trim(), "W".repeat(600))
+  part = each(Part.all)
+  expect_legible(Plan {
+    title: if part is :title { long } else { "Title" },
+    event: if part is :event { long } else { "Event" },
+    services: [if part is :service { long } else { "power" }, "phone"],
+    safeguards: [
+      Safeguard { name: if part is :safeguard { long } else { "Used" }, relies_on: [0, 1] },
+      Safeguard { name: if part is :unused_safeguard { long } else { "Unused" } },
+    ],
+    causes: [RiskPath { name: if part is :path { long } else { "Cause" }, safeguards: [0] }],
+  })
+}
+
+test "many services make room for their tags, and for many rows of the key" {
+  ids = List.filled_by(40, id => Size(id))
+  expect_legible(Plan {
+    event: "Event",
+    services: ids.map(id => "service {id}"),
+    safeguards: ids.map(id => Safeguard { name: "Guard", relies_on: ids[id..] }),
+    consequences: [RiskPath { name: "Harm", safeguards: [0] }],
+  })
+}
+
+fn expect_legible(plan: Plan) {
+  drawing = view(picture.draw(plan))
+  paper = drawing.figures[0].marks[0]
+  expect paper.area() == drawing.page
+
+  var taken = List<Area>()
+  for figure in drawing.figures[1..] {
+    expect figure.marks.all(mark => drawing.page.surrounds(mark.area()))
+
+    // shape.tests has the cloth, the lines and where they lie.
+    marks = figure.marks.filter(mark => mark.tag != "path")
+    if marks.is_empty() { continue }
+    expect_clear_words(marks, paper)
+    expect_contents_inside(figure)
+
+    area = around(marks.map(mark => mark.area()))
+    expect not taken.any(other => other.touches(area))
+    taken.push(area)
+  }
+
+  // The header is above the bow tie, and the key is below it.
+  bow = around(
+    drawing.figures[2..]
+      .filter(figure => figure.class != "key")
+      .flat_map(figure => figure.marks.map(mark => mark.area()))
+  )
+  expect drawing.figures[1].marks.all(mark => mark.area().bottom < bow.top)
+  expect drawing.all("key").all(entry => entry.marks.all(mark => mark.area().top > bow.bottom))
+}
+
+// Each line of text lies wholly on one color that it stands out from, and nothing is painted over
+// it.
+fn expect_clear_words(marks: [Mark], paper: Mark) {
+  areas = marks.map(mark => mark.area())
+  for at, mark in marks {
+    if mark.tag != "text" { continue }
+    var backdrop = copy paper
+    for other in 0..marks.size {
+      if other == at or not areas[other].touches(areas[at]) or misses(marks[other], areas[at]) {
+        continue
+      }
+
+      expect other < at and marks[other].tag != "text" and holds(marks[other], areas[at])
+      backdrop = marks[other]
+    }
+
+    expect mark.number("font-size") >= 12
+    expect contrast(mark.get("fill"), backdrop.get("fill")) >= 4.5  // WCAG's level AA.
+  }
+}
+
+fn expect_contents_inside(figure: Figure) {
+  (texts, rects) = (figure.all("text"), figure.all("rect"))
+  if figure.class == "event" {
+    expect texts.all(text => holds(figure.all("circle")[0], text.area()))
+  }
+
+  if figure.class is not "path" | "safeguard" { return }
+
+  // A box has a band across its top, which holds its number and nothing else.
+  var room = figure.outline(), contents = texts + rects[1..]
+  if figure.class == "safeguard" {
+    band = rects[1].area()
+    expect band == Area { ..room, bottom: band.bottom } and band.surrounds(texts[0].area())
+    room.top = band.bottom
+    contents = texts[1..] + rects[2..]
+  }
+
+  expect contents.all(mark => room.surrounds(mark.area()))
+
+  tags = contents.filter(mark => mark.tag == "rect").map(tag => tag.area())
+  for at, tag in tags { expect not tags[..at].any(other => other.touches(tag)) }
+}
+
+fn holds(shape: Mark, area: Area) -> Bool {
+  if shape.tag != "circle" { return shape.area().surrounds(area) }
+  area.corners().all(corner => is_in_circle(shape, corner))
+}
+
+// Whether the shape is a circle that stays out of the area.
+fn misses(shape: Mark, area: Area) -> Bool {
+  nearest = Point {
+    x: shape.origin.x.clamp(area.left, area.right),
+    y: shape.origin.y.clamp(area.top, area.bottom),
+  }
+
+  shape.tag == "circle" and not is_in_circle(shape, nearest)
+}
+
+fn is_in_circle(circle: Mark, point: Point) -> Bool {
+  (point.x - circle.origin.x).pow(2) + (point.y - circle.origin.y).pow(2)
+    < circle.number("r").pow(2)
+}
+
+fn contrast(a: Str, b: Str) -> F64 {
+  ratio = (luminance(a) + 0.05) / (luminance(b) + 0.05)
+  max(ratio, 1.0 / ratio)
+}
+
+// The color is written as #rrggbb.
+fn luminance(color: Str) -> F64 {
+  var total = 0.0
+  for channel, weight in [0.2126, 0.7152, 0.0722] {
+    level = F64(color[1 + 2 * channel..3 + 2 * channel].parse_digits(16) else panic("a bad color"))
+      / 255.0
+    total += weight
+      * if level <= 0.04045 { level / 12.92 } else { ((level + 0.055) / 1.055).pow(2.4) }
+  }
+
+  total
+}
