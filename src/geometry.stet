@@ -28,13 +28,38 @@ pub type Frame {
   column_count: Int,
   knot_radius: Int,
 }
+  claim are_spaced(@row_edges)
+
+spec fn are_spaced(edges: [Int]) -> Bool {
+  every lower in 0..edges.size {
+    every upper in 0..lower { edges[upper] + row_gap <= edges[lower] }
+  }
+}
 
 pub fn Frame.new(side: Side, row_heights: [Int], column_count: Int, knot_radius: Int) -> Frame {
+  require row_heights.all(height => height >= 0)
+
+  // Each row gets the height that it asked for.
+  claim result.row_count() == row_heights.size
+  claim every row in 0..row_heights.size {
+    if result.label(row) returns label { label.height == row_heights[row] }
+  }
+
   height = row_heights.sum() + max(row_heights.size - 1, 0) * row_gap
   var row_edges: List<Int> = [-height / 2]
-  for row, row_height in row_heights { row_edges.push(row_edges[row] + row_height + row_gap) }
+  for row, row_height in row_heights {
+    invariant row_edges.size == row + 1 and are_spaced(row_edges)
+    invariant every done in 0..row {
+      row_edges[done + 1] == row_edges[done] + row_heights[done] + row_gap
+    }
+
+    row_edges.push(row_edges[row] + row_height + row_gap)
+  }
+
   Frame { side, row_edges, column_count, knot_radius }
 }
+
+spec fn Frame.row_count(self) -> Int { @row_edges.size - 1 }
 
 // How far the cloth reaches above and below the knot's center, at `inner_x` and at `outer_x`.
 pub fn Frame.inner_reach(self) -> Int { max(rim - @row_edges[0], min_reach) }
@@ -75,4 +100,49 @@ pub fn Frame.box(self, span: Span) -> Rect {
 fn Frame.across_rows(self, first: Int, last: Int, left: Int, width: Int) -> Rect {
   top = @row_edges[first]
   Rect { left, top, width, height: @row_edges[last + 1] - row_gap - top }
+}
+
+spec fn Frame.has(self, span: Span) -> Bool {
+  span.first_row <= span.last_row < @row_count() and span.column < @column_count
+}
+
+// A path's line runs at the middle of its label. A box lies across the lines of its own rows and no
+// others, and is at least as tall as each of those rows.
+pub proof fn box_crosses_just_its_rows(frame: Frame, span: Span, row: Int) {
+  require frame.has(span), 0 <= row < frame.row_count()
+
+  claim if frame.box(span) returns box
+      and frame.label(row) returns label
+      and label.center_y() returns y {
+    if span.first_row <= row <= span.last_row {
+      box.top <= y <= box.top + box.height and box.height >= label.height
+    } else {
+      y < box.top or box.top + box.height < y
+    }
+  }
+}
+
+// Columns run from left to right and rows from top to bottom, with space between them.
+pub proof fn boxes_keep_their_order(frame: Frame, one: Span, other: Span) {
+  require frame.has(one), frame.has(other)
+
+  claim if frame.box(one) returns a and frame.box(other) returns b {
+    (if one.column < other.column { a.left + a.width < b.left })
+      and if one.last_row < other.first_row { a.top + a.height < b.top }
+  }
+}
+
+// Every box is on the level part of the lines, between the labels and where the lines start to
+// bend.
+pub proof fn boxes_are_before_the_bend(frame: Frame, span: Span, row: Int) {
+  require frame.has(span), 0 <= row < frame.row_count()
+
+  claim if frame.box(span) returns box
+      and frame.label(row) returns label
+      and frame.inner_x() returns bend {
+    match frame.side {
+      :causes => label.left + label.width < box.left and box.left + box.width <= bend
+      :consequences => bend <= box.left and box.left + box.width < label.left
+    }
+  }
 }

@@ -28,6 +28,19 @@ pub type Wing {
   // Each safeguard on each row is in a box.
   claim are_boxed(@grid, @spans, width_of(@grid))
 
+  // No two boxes take the same place.
+  claim are_apart(@spans)
+
+// Whether the boxes are listed column by column, and each is below those before it in its column.
+spec fn are_apart(spans: [Span]) -> Bool {
+  every later in 0..spans.size {
+    every earlier in 0..later {
+      (a, b) = (spans[earlier], spans[later])
+      a.column < b.column or (a.column == b.column and a.last_row < b.first_row)
+    }
+  }
+}
+
 spec fn fits(span: Span, grid: [Cells]) -> Bool {
   span.first_row <= span.last_row < grid.size and every row in span.first_row..=span.last_row {
     span.column < grid[row].size and grid[row][span.column] == span.safeguard
@@ -79,9 +92,14 @@ fn spread(safeguards: [SafeguardId], chosen: [Size]) -> Cells {
 fn spans_of(grid: [Cells]) -> List<Span> {
   claim every span in result { fits(span, grid) }
   claim are_boxed(grid, result, width_of(grid))
+  claim are_apart(result)
 
   var spans = List<Span>()
-  for column in 0..width_of(grid) { spans.append(spans_in(grid, column)) }
+  for column in 0..width_of(grid) {
+    invariant are_apart(spans) and every span in spans { span.column < column }
+
+    spans.append(spans_in(grid, column))
+  }
 
   spans
 }
@@ -89,6 +107,7 @@ fn spans_of(grid: [Cells]) -> List<Span> {
 // Makes one box for each unbroken run of a safeguard down the column.
 fn spans_in(grid: [Cells], column: Size) -> List<Span> {
   claim every span in result { fits(span, grid) }
+  claim are_apart(result) and every span in result { span.column == column }
   claim every row in 0..grid.size {
     if cell_at(grid[row], column) is not none {
       any span in result { span.covers(row, column) }
@@ -97,6 +116,9 @@ fn spans_in(grid: [Cells], column: Size) -> List<Span> {
 
   var spans = List<Span>(), row = 0
   while row < grid.size {
+    invariant are_apart(spans)
+      and every span in spans { span.column == column and span.last_row < row }
+
     first_row = row
     row += 1
     safeguard = cell_at(grid[first_row], column) else continue

@@ -37,6 +37,12 @@ pub fn draw_wing(plan: Plan, side: Side, knot_radius: Int) -> WingPicture {
 }
 
 fn row_height(plan: Plan, path: RiskPath) -> Int {
+  // The row has room for all that's in its label, and in each of its boxes.
+  claim result >= label_card(plan, path).height + 2 * padding
+  claim every id in path.safeguards {
+    result >= band_height + box_card(plan, id).height + 2 * padding
+  }
+
   var tallest = label_card(plan, path).height
   for id in path.safeguards {
     tallest = max(tallest, band_height + box_card(plan, id).height)
