@@ -1,6 +1,6 @@
 import random
 import ./plan { SafeguardId }
-import ./samples { Rows, ids_of, paths_of, shared_by_neighbors }
+import ./samples { Rows, ids_of, most_shared, paths_of, shared_by_neighbors }
 
 fn order_of(rows: [List<SafeguardId>]) -> Text {
   arrange(paths_of(rows)).map(path => path.name).join(" ")
@@ -34,6 +34,46 @@ test "no order of a few paths shares more" (rows: Rows) {
   var paths = paths_of(rows.map(ids_of))
   found = shared_by_neighbors(arrange(paths))
   expect found == most_in_any_order(edit paths, 0)
+}
+
+// The same for more paths, by finding the best order of each set of them that ends in each one.
+fn most_by_sets(paths: [RiskPath]) -> Int {
+  shared = paths.map(a => paths.map(b => most_shared(a.safeguards, b.safeguards)))
+  var best = List.filled(1 << paths.size, List.filled(paths.size, 0))
+  for set in 1..best.size {
+    members = List.filled_by(paths.size, at => at).filter(at => ((set >> at) & 1) == 1)
+    for last in members {
+      for before in members {
+        if before == last { continue }
+        best[set][last] =
+          max(best[set][last], best[set - (1 << last)][before] + shared[before][last])
+      }
+    }
+  }
+
+  best[best.size - 1].max() else 0
+}
+
+fn tangled_paths(count: Int, seed: u32) -> List<RiskPath> {
+  var rng = random.new(seed)
+  paths_of(List.filled_by(count, _ => List.filled_by(4, _ => Size(rng.below(10)))))
+}
+
+test "no order of 7 to 10 paths shares more" (seed: u32) {
+  paths = tangled_paths(7 + Int(seed % 4), seed)
+  expect shared_by_neighbors(arrange(paths)) == most_by_sets(paths)
+}
+
+// The search that's for many paths would miss the best order of these.
+test "no order of 16 paths shares more" {
+  paths = tangled_paths(16, 0)
+  expect shared_by_neighbors(arrange(paths)) == most_by_sets(paths)
+}
+
+test "paths only move if that saves a box" (seed: u32) {
+  once = arrange(tangled_paths(each(3, 8, 17, 25), seed))
+  again = arrange(once)
+  expect again == once or shared_by_neighbors(again) > shared_by_neighbors(once)
 }
 
 test "a shuffled chain is put together again, by either search" {

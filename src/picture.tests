@@ -1,6 +1,6 @@
 // These tests read the SVG back, and judge it by what someone who looked at it would see.
 import ./plan { RiskPath, Safeguard }
-import ./samples { Rows, ids_of, paths_of, plan_from }
+import ./samples { Rows, ids_of, paths_of, plan_from, shared_by_neighbors }
 import ./viewer { Figure, view }
 
 fn plan_of(causes: Rows, consequences: Rows) -> Plan {
@@ -213,6 +213,22 @@ test "each path of a whole plan shows its warning, and meets its numbered and ta
       expect met.map(box => squeezed(box.words()))
         == path.safeguards.map(id => squeezed(box_words(drawn, id)))
     }
+  }
+}
+
+test "neighbors in the picture share all the boxes that they can, and no fewer than as listed" (
+  seed: u32,
+) {
+  drawn = plan_from(seed)
+  drawing = view(draw(drawn))
+  for (sign, paths) in [(-1, drawn.causes), (1, drawn.consequences)] {
+    labels = on_side(drawing.all("path"), sign).sorted_by(label => label.outline().top)
+    rows = labels.flat_map(
+      label => paths.filter(path => path.name.cut(' ').0 == label.words().cut(' ').0)
+    )
+    expect rows.size == paths.size
+    saved = paths.sum(path => path.safeguards.size) - on_side(drawing.all("safeguard"), sign).size
+    expect saved == shared_by_neighbors(rows) and saved >= shared_by_neighbors(paths)
   }
 }
 
