@@ -2,7 +2,9 @@
 import server/scenarios {
   CommandResult, check_all_or_nothing, check_concurrent, read_file, run_command, write_file,
 }
+import ./viewer { view }
 
+const library: [u8] = embed "../examples/library.txt"
 const sound = "event: Shut in\nsafeguard: Crash bar\ncause: Jam\n- Crash bar\n"
 const misspelled = "event: Shut in\nsafeguard: Crash bar\ncause: Jam\n- Crash bat\n"
 
@@ -27,6 +29,33 @@ test "prints the picture of a file or of standard input" with scenarios {
     expect run_command("sound") == printed
     expect run_command("", input: sound) == printed
     expect run_command("- -o -", input: sound) == printed
+  })
+}
+
+// What the flagged labels say, in alphabetical order.
+fn flagged_in(svg: Str) -> List<Text> {
+  view(svg).all("path").filter(label => label.has_flag()).map(label => label.words()).sorted()
+}
+
+test "the library's plan has three flags" with scenarios {
+  with_tool(() => {
+    write_file("library", library)
+    expect flagged_in(run_command("library").stdout) == [
+      "A visitor misses closing time Every safeguard relies on power",
+      "Shut in overnight Every safeguard relies on phone line",
+      "The toilet door sticks No safeguards",
+    ]
+  })
+}
+
+test "the last safeguard of a long path decides its flag" with scenarios {
+  with_tool(() => {
+    powered = "event: E\nservices: power\nsafeguard: Bar\nsafeguard: Button\nrelies on: power\n"
+      + "cause: Jam\n"
+      + "- Button\n".repeat(40)
+    expect flagged_in(run_command("", input: powered).stdout)
+      == ["Jam Every safeguard relies on power"]
+    expect flagged_in(run_command("", input: powered + "- Bar").stdout).is_empty()
   })
 }
 

@@ -28,3 +28,7 @@ expect_count() {
 expect_count path 4000
 expect_count flag 2000
 expect_count safeguard 600
+
+for words in '2,000 of 4,000 paths flagged' 'and leaves 2,000 paths unprotected'; do
+  grep -qF ">$words<" large.svg || { echo "the picture doesn't say '$words'"; exit 1; }
+done
