@@ -3,7 +3,7 @@
 import ./picture
 import ./plan { Plan, RiskPath, Safeguard }
 import ./samples { plan_from }
-import ./viewer { Area, Figure, Mark, Point, around, view }
+import ./viewer { Area, Figure, Mark, Point, around, contrast, view }
 
 test "everything on a generated plan's picture can be read" (seed: u32) {
   expect_legible(plan_from(seed))
@@ -128,22 +128,4 @@ fn misses(shape: Mark, area: Area) -> Bool {
 fn is_in_circle(circle: Mark, point: Point) -> Bool {
   (point.x - circle.origin.x).pow(2) + (point.y - circle.origin.y).pow(2)
     < circle.number("r").pow(2)
-}
-
-fn contrast(a: Str, b: Str) -> F64 {
-  ratio = (luminance(a) + 0.05) / (luminance(b) + 0.05)
-  max(ratio, 1.0 / ratio)
-}
-
-// The color is written as #rrggbb.
-fn luminance(color: Str) -> F64 {
-  var total = 0.0
-  for channel, weight in [0.2126, 0.7152, 0.0722] {
-    level = F64(color[1 + 2 * channel..3 + 2 * channel].parse_digits(16) else panic("a bad color"))
-      / 255.0
-    total += weight
-      * if level <= 0.04045 { level / 12.92 } else { ((level + 0.055) / 1.055).pow(2.4) }
-  }
-
-  total
 }

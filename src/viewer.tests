@@ -195,3 +195,25 @@ fn bezier(a: Int, b: Int, c: Int, d: Int, t: Int) -> Int {
   u = 10 - t
   (u * u * u * a + 3 * u * u * t * b + 3 * u * t * t * c + t * t * t * d) / 1000
 }
+
+// Colors are written as #rrggbb. This gives the three levels, from 0 to 1.
+fn levels(color: Str) -> List<F64> {
+  [1, 3, 5].map(at => F64(color[at..at + 2].parse_digits(16) else panic("a bad color")) / 255.0)
+}
+
+pub fn is_red(color: Str) -> Bool {
+  rgb = levels(color)
+  rgb[0] > 2.0 * max(rgb[1], rgb[2])
+}
+
+// As WCAG defines it, from 1 for the same color to 21 for black and white.
+pub fn contrast(a: Str, b: Str) -> F64 {
+  ratio = (luminance(a) + 0.05) / (luminance(b) + 0.05)
+  max(ratio, 1.0 / ratio)
+}
+
+fn luminance(color: Str) -> F64 {
+  light = levels(color)
+    .map(level => if level <= 0.04045 { level / 12.92 } else { ((level + 0.055) / 1.055).pow(2.4) })
+  0.2126 * light[0] + 0.7152 * light[1] + 0.0722 * light[2]
+}
