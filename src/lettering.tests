@@ -1,3 +1,5 @@
+import ./arial
+
 test "text breaks at its spaces" {
   expect Style.body.wrap("Crash bar on the fire door", 110) == ["Crash bar on the", "fire door"]
 }
@@ -13,4 +15,12 @@ test "every line fits, and no letter is lost" (typed: List<Text>, style: Style, 
   lines = style.wrap(text, max_width)
   expect lines.join("").replace(" ", "") == text.replace(" ", "")
   expect lines.all(line => style.width_of(line) <= max_width or unicode.grapheme_count(line) == 1)
+}
+
+test "no ASCII character is more than a tenth wider in Arial than its estimate" {
+  style = each(Style.all)
+  for byte in u8(' ')..=u8('~') {
+    run = "{Char(byte)}".repeat(50)
+    expect 10 * arial.width_of(run, style.size, style.is_bold) <= 11 * style.width_of(run)
+  }
 }

@@ -102,3 +102,16 @@ test "the search of many paths lists each once, and never does worse than the gi
   expect shared_by_neighbors(once) >= shared_by_neighbors(paths)
   expect shared_by_neighbors(arrange(once)) >= shared_by_neighbors(once)
 }
+
+test "the search of many paths leaves no stretch that would be better reversed" (seed: u32) {
+  paths = tangled_paths(20, seed)
+  savings = Savings(paths)
+  order = good_order(savings)
+  for top in 0..order.size {
+    for end in top + 2..=order.size {
+      var changed = copy order
+      changed[top..end].reverse()
+      expect savings.along(changed) <= savings.along(order)
+    }
+  }
+}

@@ -127,6 +127,7 @@ test "the title and the event are shown, without anything that would break the X
   expect svg.contains(">Q&amp;A\u{fffd}</text>")
   expect view(svg).all("event").map(knot => knot.words()) == ["</title>"]
   expect svg.count("</title>") == 1
+  expect svg.contains("<title>Bow tie risk diagram: &lt;/title&gt;</title>")
 }
 
 // The tests below compare all that's written on the picture of a whole plan with a plain model.
@@ -254,4 +255,16 @@ test "the header, the event, the captions and the key of a whole plan say what's
       notes[1..].filter(note => note.marks[0].origin.x.sign() == sign).map(note => note.words())
     expect here.join(", ") == if listed.is_empty() { "{caption}, None listed" } else { caption }
   }
+}
+
+test "every box is drawn with its own number, even past a thousand" {
+  ids = List.filled_by(1100, id => Size(id))
+  drawn = Plan {
+    event: "Event",
+    safeguards: ids.map(id => Safeguard { name: "G{id}" }),
+    causes: [RiskPath { name: "Cause", safeguards: ids }],
+  }
+
+  boxes = view(draw(drawn)).all("safeguard").sorted_by(box => box.outline().left)
+  expect boxes.map(box => box.words()) == ids.map(id => "{id + 1} G{id}")
 }
