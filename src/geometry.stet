@@ -47,14 +47,7 @@ pub fn Frame.new(side: Side, row_heights: [Int], column_count: Int, knot_radius:
 
   height = row_heights.sum() + max(row_heights.size - 1, 0) * row_gap
   var row_edges: List<Int> = [-height / 2]
-  for row, row_height in row_heights {
-    invariant row_edges.size == row + 1 and are_spaced(row_edges)
-    invariant every done in 0..row {
-      row_edges[done + 1] == row_edges[done] + row_heights[done] + row_gap
-    }
-
-    row_edges.push(row_edges[row] + row_height + row_gap)
-  }
+  for row, row_height in row_heights { row_edges.push(row_edges[row] + row_height + row_gap) }
 
   Frame { side, row_edges, column_count, knot_radius }
 }

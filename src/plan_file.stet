@@ -207,13 +207,11 @@ fn Entry.to_safeguard(self, services: Names) -> Safeguard {
 
   var relies_on = List<ServiceId>()
   for done, line in @details {
-    invariant has_all_listed(relies_on, @details[..done], services.declared)
     invariant are_all_listed(relies_on, @details, services.declared)
 
     names = line.names()
     for at, name in names {
       invariant has_all_listed(relies_on, @details[..done], services.declared)
-      invariant are_all_listed(relies_on, @details, services.declared)
       invariant every earlier in names[..at] { has_named(relies_on, earlier, services.declared) }
 
       relies_on.push_unique(services.id_of(name, line))

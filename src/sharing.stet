@@ -21,8 +21,6 @@ pub fn links(upper: [SafeguardId], lower: [SafeguardId]) -> List<Link> {
   // most[i][j] is how many links upper[i..] and lower[j..] can have.
   var most = List.filled(upper.size + 1, List.filled(lower.size + 1, 0))
   for i in reverse 0..upper.size {
-    invariant is_filled(most, upper, lower, i, 0)
-
     for j in reverse 0..lower.size {
       invariant is_filled(most, upper, lower, i, j)
 

@@ -116,9 +116,6 @@ fn spans_in(grid: [Cells], column: Size) -> List<Span> {
 
   var spans = List<Span>(), row = 0
   while row < grid.size {
-    invariant are_apart(spans)
-      and every span in spans { span.column == column and span.last_row < row }
-
     first_row = row
     row += 1
     safeguard = cell_at(grid[first_row], column) else continue
