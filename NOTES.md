@@ -16,6 +16,9 @@
 6. Neighboring paths share as many boxes as their orders allow, and moving the paths never takes
    more boxes than leaving them as I listed them.
 7. A misspelled name never hides a flag.
+8. The key counts a path under every service whose loss would disable all its safeguards.
+9. Every path's line reaches the event.
+10. I can read every word: none spills out of its box, is cut off by the page, or is hidden.
 
 ## Other rules
 - Fewer boxes count for more than a narrow picture, so paths that share safeguards in a long chain

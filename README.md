@@ -40,19 +40,39 @@ List all that a safeguard relies on, even indirectly. If your internet fails wit
 
 ## What's proved, and what's only tested
 
-Proved for every plan, once it has been read:
-- The rule for flags picks out the paths with no safeguards, and those whose safeguards all rely on
+The proofs cover one stage at a time, in every run that finishes. Below each is where it stops.
+- **Reading.** An accepted plan has just the causes, consequences and safeguards that its lines
+  list, in that order. Each path has all the safeguards listed below it, in order, and each
+  safeguard relies on just the services listed below it. Every name that's used matches a declared
+  one.
+  - Splitting the text into lines, and a line into its keyword and the rest, is only tested. So are
+    the title, the event, the list of services, refusing a name that's declared twice, and that a
+    correct plan is accepted.
+- **Flags.** The rule picks out the paths with no safeguards, and those whose safeguards all rely on
   one service, and names exactly those services. Any other path keeps a safeguard, whichever service
-  is lost.
-- The layout of a side has one row for each path, which holds its safeguards in the given order.
-- In that layout, each safeguard on each row is in a box, and a box only spans rows that have its
-  safeguard.
+  is lost. The count of flags is right, and so is each service's count of the paths that it would
+  leave unprotected.
+  - Showing the flags and the counts is only tested.
+- **Layout.** A side has one row for each path, which holds its safeguards in the given order. Each
+  of those is in exactly one box, and a box only spans rows that have its safeguard. For any two
+  paths, it finds as many safeguards to share as their orders allow.
+  - That neighbors then do share those boxes is only tested, and so is the order of the paths.
+- **Placing.** A box lies across the middle of its own rows, and of no others. Boxes don't overlap,
+  and stand in the order of their columns, between the labels and where the lines bend. A row is
+  tall enough for the measured height of its label and of each box.
+  - Measuring the words, and drawing them and the lines in those places, is only tested.
 
 Only tested:
-- Reading the plan, saving the picture, and that a run finishes without a panic.
-- Turning the flags and the layout into SVG, and the numbers on the boxes. The tests read the SVG of
-  generated plans back, and follow each path's line through the boxes.
-- That boxes don't overlap, and neighbors share all the boxes that they can.
-- The order of the paths. For up to 16 on a side, the search is for the fewest boxes possible, and
-  is compared with trying every order of up to 6. For more, it only has to match or beat the order
-  that you gave.
+- That each stage's answer reaches the next, and all of the SVG. The tests read the pictures of
+  generated plans back as a viewer would, and check that:
+  - each line meets just its own boxes, in order, and then bends in to the event
+  - the flags, the numbers, the tags, the header and the key agree with a plain model
+  - no word spills out of its box, is cut off by the page, is hidden or is too faint. They measure
+    ASCII text by Arial's real widths. For other letters and fonts the widths are only estimated.
+- The order of the paths. For up to 16 on a side, the search is for the fewest boxes possible. It's
+  compared with trying every order of up to 6, and with a second exact search on plans of 7 to 10
+  and one of 16. For more, it only has to match or beat the order that you gave.
+- Saving the picture, and that a run finishes without a panic.
+
+Indexes and arithmetic that aren't proved safe are checked at run time, and so is that a path's
+safeguards exist and that no row has a negative height.
