@@ -24,6 +24,9 @@ expect_exit 0 "$PROGRAM" < plan
 expect_text out '>Crash bar</text>'
 cmp saved.svg out
 
+expect_exit 2 "$PROGRAM" -o plan < plan
+expect_text plan 'event: Shut in'
+
 echo '- Crash bat' >> plan
 expect_exit 1 "$PROGRAM" plan
 expect_text err 'line 5'
