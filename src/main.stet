@@ -24,15 +24,22 @@ Options is cli.Cli { plan as "PLAN", out as "-o --out FILE" }
 
 type OutputIsPlan {}
 
-fn read_plan(source: Path?) -> Plan {
-  bytes = io.reader_or_stdin(source).read_all()
+fn parse_plan(bytes: [u8]) -> Plan {
   text = bytes.utf8() else fail Mistake { line_number: none, message: "the plan isn't UTF-8 text" }
   plan_file.parse(text)
 }
 
+// Standard input doesn't say which file it came from, so that can only be known by its contents.
+fn file_holds(path: Path, bytes: [u8]) -> Bool {
+  stat = io.stat(path) else return false
+  stat.kind is :file and stat.size == bytes.size and io.read(path) == bytes
+}
+
 fn run(source: Path?, out: Path?) {
   if source is some(from) and out is some(to) and io.is_same_file(from, to) { fail OutputIsPlan {} }
-  svg = picture.draw(read_plan(source))
+  bytes = io.reader_or_stdin(source).read_all()
+  svg = picture.draw(parse_plan(bytes))
+  if source is none and out is some(to) and file_holds(to, bytes) { fail OutputIsPlan {} }
   io.save_or_print(out, add => add(svg))
 }
 

@@ -80,7 +80,19 @@ test "a mistake is reported with its line, and leaves the old picture" with scen
 test "the plan is never overwritten" with scenarios {
   with_tool(() => {
     expect run_command("sound -o ./sound") == failure(2, "--out would overwrite the plan")
+    expect run_command("-o sound", input: sound) == failure(2, "--out would overwrite the plan")
     expect read_file("sound") == sound
+  })
+}
+
+test "the picture of standard input is saved to any other file, even one as long as the plan"
+    with scenarios {
+  with_tool(() => {
+    write_file("as_long.svg", "x".repeat(sound.size))
+    for name in ["new.svg", "old.svg", "as_long.svg"] {
+      expect run_command("-o {name}", input: sound) == CommandResult {}
+      expect read_file(name) == sound_picture()
+    }
   })
 }
 
