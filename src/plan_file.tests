@@ -62,6 +62,21 @@ test "a name is declared once" {
   expect refusal("event: E\nsafeguard: S\nsafeguard: s") == `3: the safeguard "s" is declared twice`
 }
 
+test "a soft hyphen doesn't make a second service, which would hide a flag" {
+  text = """
+    event: Shut in
+    services: power, pow\u{ad}er
+    safeguard: Button
+      relies on: power
+    safeguard: Camera
+      relies on: pow\u{ad}er
+    cause: Jam
+      - Button
+      - Camera
+    """
+  expect refusal(text) == "2: the service \"pow\u{ad}er\" is declared twice"
+}
+
 test "a plan has one event, and at most one title" {
   expect refusal("") == `0: the plan needs an "event:" line`
   expect refusal("event: A\nevent: B") == "2: a plan has only one event"
