@@ -183,3 +183,51 @@ test "a slip in any use of a name is refused at its line" (seed: u32) {
   message = refusal(lines.join("\n"))
   expect message.starts_with("{at + 1}: the ") and message.ends_with("isn't declared")
 }
+
+// A soft hyphen, spaces and joiners of no width, marks of direction, and a variation selector.
+const invisibles: List<Text> = [
+  "\u{ad}",
+  "\u{200b}",
+  "\u{200c}",
+  "\u{200d}",
+  "\u{2060}",
+  "\u{feff}",
+  "\u{200e}",
+  "\u{202c}",
+  "\u{fe0f}",
+]
+
+// An ASCII name that looks the same, but has something invisible in it or after it.
+fn disguised(name: Str, edit rng: Rng) -> Text {
+  invisible = one_of(edit rng, invisibles)
+  if rng.chance(0.2) { return "{name} {invisible}" }
+  at = rng.below(name.size + 1)
+  "{name[..at]}{invisible}{name[at..]}"
+}
+
+test "a name means what it looks like, wherever it's used" (seed: u32) {
+  written = plan_from(seed)
+  var rng = random.stream(seed, 1)
+  var lines = lines_of(written, edit rng)
+  for edit line in lines {
+    for keyword in ["- ", "relies on: "] {
+      names = line.strip_prefix(keyword) else continue
+      line = keyword + names.split(',').map(name => disguised(name, edit rng)).join(",")
+    }
+  }
+
+  expect parse(lines.join("\n")) == written
+}
+
+test "no name can be declared that looks like another, or like nothing" (seed: u32) {
+  var rng = random.new(seed)
+  keyword = one_of(edit rng, ["services:", "safeguard:"])
+  name = plan_from(seed).safeguards[0].name
+  first = "event: E\n{keyword} {disguised(name, edit rng)}\n"
+  expect refusal(first) == "accepted"
+  expect refusal("{first}{keyword} {disguised(name, edit rng)}").ends_with("is declared twice")
+
+  blank = disguised("", edit rng)
+  expect refusal("{first}{keyword} {blank}") == "3: nothing follows \"{keyword}\""
+  expect refusal("{first}services: a, {blank}") == "3: a name is missing beside a comma"
+}
