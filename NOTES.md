@@ -33,6 +33,7 @@
   unprotected. It doesn't count paths that had no safeguards to begin with.
 - A plan is UTF-8. Keywords and names ignore case and extra spaces, and a name may be used above its
   declaration. A comment takes a whole line. A service's name can't have a comma.
+- Names ignore invisible characters, such as a soft hyphen. A name that has only those is refused.
 - Any of Unicode's line breaks ends a line, even a lone CR or one pasted from a word processor.
 - Two paths may have the same name, but two safeguards or two services may not.
 - Flags don't change the exit code.

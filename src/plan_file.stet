@@ -31,6 +31,15 @@ fn Line.mistake(self, message: Str) -> Mistake { Mistake { line_number: @number,
 // A line, and the lines below it that add to it.
 data Entry { heading: Line, details: List<Line> = [] }
 
+// Names are compared by this. It leaves out the invisible characters that pasted text may hold,
+// such as a soft hyphen, or else two services could look like one.
+fn key_of(name: Str) -> Text {
+  visible = unicode.split_where(name, unicode.is_default_ignorable).join("")
+  unicode.name_key(unicode.words(visible).join(" "))
+}
+
+fn looks_blank(name: Str) -> Bool { key_of(name).is_empty() }
+
 // The declared names of one kind. A name's id is its position.
 type Names { kind: Str, declared: List<Text> = [], ids: Map<Text, Size> = Map() }
   claim every key, id in @ids { id < @declared.size and has_key(@declared[id], key) }
@@ -38,7 +47,7 @@ type Names { kind: Str, declared: List<Text> = [], ids: Map<Text, Size> = Map() 
 fn Names.declare(edit self, name: Str, line: Line) {
   claim if succeeds { @declared == old @declared + [name] }
 
-  key = unicode.name_key(name)
+  key = key_of(name)
   if @ids.has(key) {
     fail line.mistake("the {@kind} \"{name}\" is declared twice")
   }
@@ -53,7 +62,7 @@ fn Names.id_of(self, name: Str, line: Line) -> Size {
     result < @declared.size and is_same_name(name, @declared[result])
   }
 
-  @ids.get(unicode.name_key(name)) else fail line.mistake("the {@kind} \"{name}\" isn't declared")
+  @ids.get(key_of(name)) else fail line.mistake("the {@kind} \"{name}\" isn't declared")
 }
 
 pub fn parse(text: Str) -> Plan {
@@ -174,7 +183,7 @@ fn read_line(number: Int, written: Str) -> Line? {
   }
 
   line = Line { number, keyword, value: text[keyword.prefix.size..].trim() }
-  if line.value.is_empty() { fail line.mistake("nothing follows \"{keyword.prefix}\"") }
+  if looks_blank(line.value) { fail line.mistake("nothing follows \"{keyword.prefix}\"") }
   line
 }
 
@@ -198,7 +207,7 @@ fn Line.names(self) -> List<Str> {
   }
 
   names = @value.split(',').map(name => name.trim())
-  if names.has("") { fail @mistake("a name is missing beside a comma") }
+  if names.any(name => looks_blank(name)) { fail @mistake("a name is missing beside a comma") }
   names
 }
 

@@ -58,13 +58,9 @@ spec fn lists(line: Line, service: Str) -> Bool {
   line.names() returns names and any name in names { is_same_name(name, service) }
 }
 
-spec fn has_key(name: Str, key: Str) -> Bool {
-  unicode.name_key(name) returns _ and unicode.name_key(name) == key
-}
+spec fn has_key(name: Str, key: Str) -> Bool { key_of(name) returns _ and key_of(name) == key }
 
-spec fn is_same_name(a: Str, b: Str) -> Bool {
-  unicode.name_key(a) returns _ and has_key(b, unicode.name_key(a))
-}
+spec fn is_same_name(a: Str, b: Str) -> Bool { key_of(a) returns _ and has_key(b, key_of(a)) }
 
 // Whether the entry begins with a heading, and has only the kind of line that belongs below it.
 spec fn is_well_formed(entry: Entry) -> Bool {
