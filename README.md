@@ -44,9 +44,9 @@ The proofs cover one stage at a time, in every run that finishes. Below each is 
 - **Reading.** An accepted plan has just the causes, consequences and safeguards that its lines
   list, in that order. Each path has all the safeguards listed below it, in order, and each
   safeguard relies on just the services listed below it. Every name that's used matches a declared
-  one.
+  one, and no two services or two safeguards have names that match.
   - Splitting the text into lines, and a line into its keyword and the rest, is only tested. So are
-    the title, the event, the list of services, refusing a name that's declared twice, and that a
+    the title, the event, the list of services, which spellings count as a match, and that a
     correct plan is accepted.
 - **Flags.** The rule picks out the paths with no safeguards, and those whose safeguards all rely on
   one service, and names exactly those services. Any other path keeps a safeguard, whichever service

@@ -43,6 +43,8 @@ fn looks_blank(name: Str) -> Bool { key_of(name).is_empty() }
 // The declared names of one kind. A name's id is its position.
 type Names { kind: Str, declared: List<Text> = [], ids: Map<Text, Size> = Map() }
   claim every key, id in @ids { id < @declared.size and has_key(@declared[id], key) }
+  claim every name in @declared { key_of(name) returns _ and @ids.has(key_of(name)) }
+  claim are_distinct(@declared)
 
 fn Names.declare(edit self, name: Str, line: Line) {
   claim if succeeds { @declared == old @declared + [name] }
@@ -68,11 +70,15 @@ fn Names.id_of(self, name: Str, line: Line) -> Size {
 pub fn parse(text: Str) -> Plan {
   claim if succeeds { is_plan_of(group(read_lines(split_lines(text))), result) }
 
+  // One service can't pass for two that fail separately, and one safeguard can't get two numbers.
+  claim if succeeds { has_distinct_names(result) }
+
   plan_of(group(read_lines(split_lines(text))))
 }
 
 fn plan_of(entries: [Entry]) -> Plan {
   claim if succeeds { is_plan_of(entries, result) }
+  claim if succeeds { has_distinct_names(result) }
 
   event = only_value(entries, :event)
     else fail Mistake { line_number: none, message: "the plan needs an \"event:\" line" }
