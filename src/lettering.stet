@@ -15,13 +15,16 @@ pub table Style | size: Int | is_bold: Bool {
 pub fn Style.line_height(self) -> Int { @size * 13 / 10 }
 
 // An estimate in pixels. It can't be exact, since the viewer chooses the font.
-pub fn Style.width_of(self, text: Str) -> Int {
-  hundredths = unicode.nfd(text).char_list().sum(advance)
+pub fn Style.width_of(self, text: Str) -> Int { @to_pixels(hundredths_of(text)) }
+
+fn Style.to_pixels(self, hundredths: Int) -> Int {
   weight_percent = if @is_bold { 110 } else { 100 }
   (hundredths * @size * weight_percent).ceil_div(100 * 100)
 }
 
-// A character's width, in hundredths of the font's size.
+// A width in hundredths of the font's size.
+fn hundredths_of(text: Str) -> Int { unicode.nfd(text).char_list().sum(advance) }
+
 fn advance(char: Char) -> Int {
   match char {
     ' ' | '.' | ',' | ':' | ';' | '!' | '\'' | 'f' | 'i' | 'j' | 'l' | 't' | 'I' => 28
@@ -45,13 +48,16 @@ pub fn Style.wrap(self, text: Str, max_width: Int) -> List<Text> {
 }
 
 fn Style.split_to_fit(self, line: Str, max_width: Int) -> List<Text> {
-  var pieces = List<Text>(), piece = ""
+  var pieces = List<Text>(), piece = "", hundredths = 0
   for letter in unicode.graphemes(line) {
-    if not piece.is_empty() and @width_of(piece + letter) > max_width {
+    more = hundredths_of(letter)
+    if not piece.is_empty() and @to_pixels(hundredths + more) > max_width {
       pieces.push(replace(edit piece, ""))
+      hundredths = 0
     }
 
     piece.add(letter)
+    hundredths += more
   }
 
   pieces.push(piece)

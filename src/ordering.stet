@@ -27,6 +27,16 @@ fn Savings.new(paths: [RiskPath]) -> Savings {
 
 fn Savings.between(self, a: Int, b: Int) -> Int { @by_pair[a * @path_count + b] }
 
+// The different amounts that some pair saves, from the least to the most.
+fn Savings.amounts(self) -> List<Int> {
+  var amounts = Set<Int>()
+  for saved in @by_pair {
+    if saved > 0 { amounts.add(saved) }
+  }
+
+  amounts.keys().sorted()
+}
+
 fn Savings.along(self, order: [Int]) -> Int {
   var total = 0
   for at in 1..order.size { total += @between(order[at - 1], order[at]) }
@@ -110,7 +120,7 @@ fn good_order(savings: Savings) -> List<Int> {
 // Joins the paths into chains, starting with the pairs that save most, and lists each chain.
 fn greedy_order(savings: Savings) -> List<Int> {
   var neighbors = List.filled(savings.path_count, List<Int>()), chains = UnionFind.new()
-  for saved in reverse 1..=Int(savings.by_pair.max() else 0) {
+  for saved in reverse savings.amounts() {
     for a in 0..savings.path_count {
       for b in a + 1..savings.path_count {
         are_ends = neighbors[a].size < 2 and neighbors[b].size < 2
