@@ -17,6 +17,19 @@ test "every line fits, and no letter is lost" (typed: List<Text>, style: Style, 
   expect lines.all(line => style.width_of(line) <= max_width or unicode.grapheme_count(line) == 1)
 }
 
+test "wide letters wrap in time to stay in their box" {
+  // At 14 pixels, Arial's ш is 11.2 wide and its æ is 12.4. Its bold f is 4.7.
+  expect Style.body.wrap("ш".repeat(13), 124).size == 2
+  expect Style.body.wrap("æ".repeat(11), 124).size == 2
+  expect Style.name.wrap("f".repeat(36), 156).size == 2
+}
+
+test "there's room for an emoji, and for the sign that's shown for a control character" {
+  letter =
+    each("🔥", "⚠\u{fe0f}", "1\u{fe0f}\u{20e3}", "‼\u{fe0f}", "🛡", "\u{1}", "\u{fffd}", "\u{ffff}")
+  expect Style.small.width_of(letter.repeat(10)) >= 150  // An emoji is 15 pixels wide at this size.
+}
+
 test "no ASCII character is more than a tenth wider in Arial than its estimate" {
   style = each(Style.all)
   for byte in u8(' ')..=u8('~') {
