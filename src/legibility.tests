@@ -1,8 +1,10 @@
 // These tests judge whether everything on a picture can be read: that nothing spills out of its
 // box, is cut off by the page, or is hidden by something else.
+import random
+import ./arial
 import ./picture
 import ./plan { Plan, RiskPath, Safeguard }
-import ./samples { plan_from }
+import ./samples { one_of, plan_from }
 import ./viewer { Area, Figure, Mark, Point, around, contrast, view }
 
 test "everything on a generated plan's picture can be read" (seed: u32) {
@@ -23,6 +25,22 @@ test "a very long name makes room for itself, whatever it names" {
       Safeguard { name: if part is :unused_safeguard { long } else { "Unused" } },
     ],
     causes: [RiskPath { name: if part is :path { long } else { "Cause" }, safeguards: [0] }],
+  })
+}
+
+test "names can be read, whichever of Arial's characters they're made of" (seed: u32) {
+  var rng = random.new(seed), name = "A"
+  chars = arial.all_chars()
+  for _ in 0..rng.between(1, 4) {
+    name.add("{one_of(edit rng, chars)}".repeat(rng.between(1, 80)))
+  }
+
+  expect_legible(Plan {
+    title: name,
+    event: name,
+    services: [name, name],
+    safeguards: [Safeguard { name, relies_on: [0] }, Safeguard { name }],
+    causes: [RiskPath { name, safeguards: [0] }],
   })
 }
 

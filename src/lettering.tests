@@ -30,10 +30,12 @@ test "there's room for an emoji, and for the sign that's shown for a control cha
   expect Style.small.width_of(letter.repeat(10)) >= 150  // An emoji is 15 pixels wide at this size.
 }
 
-test "no ASCII character is more than a tenth wider in Arial than its estimate" {
+test "no character is wider in Arial than its estimate" {
   style = each(Style.all)
-  for byte in u8(' ')..=u8('~') {
-    run = "{Char(byte)}".repeat(50)
-    expect 10 * arial.width_of(run, style.size, style.is_bold) <= 11 * style.width_of(run)
-  }
+  too_wide = arial.all_chars().map(char => "{char}").filter(letter => {
+    run = letter.repeat(100)
+    arial.width_of(run, style.size, style.is_bold) > style.width_of(run)
+  })
+
+  expect too_wide.join("") == ""
 }
