@@ -5,6 +5,9 @@
   on things, so the plan has to list all that a safeguard needs, directly or not.
 - **Is a lone safeguard that relies on nothing "one thing"?** It's taken not to be, since no lost
   service would disable it. Its path isn't flagged.
+- **Must rule 10 hold for characters that Arial lacks?** The viewer picks their font, so their widths
+  are guessed, and a long run of very wide ones, such as ⟶, still spills. SVG's `textLength` could
+  force a fit, but would stretch ordinary Arabic and Hebrew.
 
 ## Rules that must always hold
 1. A path is flagged if it has no safeguards, or if one lost service would disable them all. No

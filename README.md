@@ -68,7 +68,8 @@ Only tested:
   - each line meets just its own boxes, in order, and then bends in to the event
   - the flags, the numbers, the tags, the header and the key agree with a plain model
   - no word spills out of its box, is cut off by the page, is hidden or is too faint. They measure
-    ASCII text by Arial's real widths. For other letters and fonts the widths are only estimated.
+    common Latin, Greek and Cyrillic letters and signs by Arial's real widths. For other
+    characters and fonts the widths are only estimated.
 - The order of the paths. For up to 16 on a side, the search is for the fewest boxes possible. It's
   compared with trying every order of up to 6, and with a second exact search on plans of 7 to 10
   and one of 16. For more, it only has to match or beat the order that you gave.

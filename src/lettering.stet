@@ -3,6 +3,7 @@ import unicode
 import unicode/wrapping
 
 pub const font_family = "Arial, Helvetica, 'Liberation Sans', sans-serif"
+const emoji_width = 125  // In hundredths of the font's size.
 
 pub table Style | size: Int | is_bold: Bool {
   title         | 26        | true
@@ -14,7 +15,8 @@ pub table Style | size: Int | is_bold: Bool {
 
 pub fn Style.line_height(self) -> Int { @size * 13 / 10 }
 
-// An estimate in pixels. It can't be exact, since the viewer chooses the font.
+// An estimate in pixels, which is at least the width in Arial. It can't be exact, since the viewer
+// chooses the font.
 pub fn Style.width_of(self, text: Str) -> Int { @to_pixels(hundredths_of(text)) }
 
 fn Style.to_pixels(self, hundredths: Int) -> Int {
@@ -27,16 +29,32 @@ fn hundredths_of(text: Str) -> Int { unicode.nfd(text).char_list().sum(advance) 
 
 fn advance(char: Char) -> Int {
   match char {
-    ' ' | '.' | ',' | ':' | ';' | '!' | '\'' | 'f' | 'i' | 'j' | 'l' | 't' | 'I' => 28
-    '(' | ')' | '-' | 'r' => 35
-    'm' | 'M' | 'W' | '@' | '%' => 95
+    ' ' | '.' | ',' | '\'' | 'i' | 'j' | 'l' | 'I' => 28
+    ':' | ';' | '!' | 'f' | 't' => 31
+    '(' | ')' | '-' | 'r' => 36
+    'c' | 'k' | 's' | 'v' | 'x' | 'y' | 'z' => 51
+    '+' | '<' | '=' | '>' | '~' => 59
+    'ж' | 'м' | 'ъ' | 'π' | 'φ' | 'ψ' | 'ŉ' => 72
+    'G' | 'O' | 'Q' => 78
+    'ф' | 'ш' | 'щ' | 'ы' | 'ю' | 'њ' | 'ω' => 83
+    'm' | 'M' | 'W' | '%' | 'æ' | 'œ' | 'љ' | 'Ж' | 'Ш' | 'Щ' | 'Ы' => 95
+    '@' | 'Æ' | 'Œ' | 'Њ' | 'Ю' | '—' | '―' | '…' | '‰' | 'ﬃ' | 'ﬄ' => 102
+    'Љ' | '₧' => 110
     'w' | '&' | 'A'..='Z' => 76
     ' '..='~' => 56
-    else => match unicode.char_width(char) {
-      0 => 0
-      1 => if unicode.is_lower(char) { 64 } else { 85 }
-      else => 125
-    }
+    '\u{30c}' | '\u{31b}' => 13     // These accents may stand beside their letter, as in ď and ư.
+    '\u{fe0f}' => emoji_width - 56  // This makes an emoji of what's before it, even of a digit.
+    else => advance_by_kind(char)
+  }
+}
+
+fn advance_by_kind(char: Char) -> Int {
+  match (unicode.category(char), unicode.char_width(char)) {
+    // A symbol may be drawn as an emoji, and a control character is drawn as a symbol.
+    (:math_symbol | :other_symbol | :control | :unassigned, _) | (_, 2) => emoji_width
+    (_, 0) => 0
+    (:lowercase_letter, _) if unicode.script(char) is :latin | :greek | :cyrillic => 64
+    else => 87
   }
 }
 
