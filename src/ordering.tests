@@ -70,6 +70,12 @@ test "no order of 16 paths shares more" {
   expect shared_by_neighbors(arrange(paths)) == most_by_sets(paths)
 }
 
+test "paths with no safeguards don't split the boxes of the others" {
+  rows: List<List<SafeguardId>> = [[3, 4], [1, 3, 5], [1, 2], [1], [0], [0, 2]]
+  bare = List.filled(each(0, 10, 11), List<SafeguardId>())
+  expect shared_by_neighbors(arrange(paths_of(rows + bare))) == 5  // One box for each safeguard.
+}
+
 test "paths only move if that saves a box" (seed: u32) {
   once = arrange(tangled_paths(each(3, 8, 17, 25), seed))
   again = arrange(once)
