@@ -76,6 +76,27 @@ test "paths with no safeguards don't split the boxes of the others" {
   expect shared_by_neighbors(arrange(paths_of(rows + bare))) == 5  // One box for each safeguard.
 }
 
+test "a few related paths get their best order, however many others there are" (seed: u32) {
+  var rng = random.stream(seed, 1)
+
+  // Each family has ten safeguards of its own. The first may be too large for the exact search.
+  families = List.filled_by(rng.between(2, 5), family => {
+    count = if family == 0 { rng.between(1, 25) } else { rng.between(1, 7) }
+    tangled_paths(count, u32(rng.below(1_000_000))).map(path => RiskPath {
+      name: "{family}",
+      safeguards: path.safeguards.map(id => Size(id + 10 * family)),
+    })
+  })
+
+  var mixed = families.flat_map(family => family)
+  rng.shuffle(edit mixed)
+  runs =
+    arrange(mixed).chunks_by(path => path.name).map(run => (run[0].name, shared_by_neighbors(run)))
+  for family in families[1..] {
+    expect runs.filter(run => run.0 == family[0].name).sum(run => run.1) == most_by_sets(family)
+  }
+}
+
 test "paths only move if that saves a box" (seed: u32) {
   once = arrange(tangled_paths(each(3, 8, 17, 25), seed))
   again = arrange(once)
