@@ -5,6 +5,9 @@
   on things, so the plan has to list all that a safeguard needs, directly or not.
 - **Is a lone safeguard that relies on nothing "one thing"?** It's taken not to be, since no lost
   service would disable it. Its path isn't flagged.
+- **Is a good order enough when more than 16 paths share safeguards,** directly or through others?
+  The exact search doubles in cost with each path, so they get a quick one, which may repeat a box
+  that the best order wouldn't.
 - **Must rule 10 hold for characters that Arial lacks?** The viewer picks their font, so their widths
   are guessed, and a long run of very wide ones, such as ⟶, still spills. SVG's `textLength` could
   force a fit, but would stretch ordinary Arabic and Hebrew.

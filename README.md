@@ -72,7 +72,9 @@ Only tested:
     characters and fonts the widths are only estimated.
 - The order of the paths. For up to 16 on a side, the search is for the fewest boxes possible. It's
   compared with trying every order of up to 6, and with a second exact search on plans of 7 to 10
-  and one of 16. For more, it only has to match or beat the order that you gave.
+  and one of 16. On a larger side, each family of up to 16 paths that share safeguards, directly or
+  through others, gets that search. A larger family only has to match or beat the order that you
+  gave.
 - Saving the picture, and that a run finishes without a panic.
 
 Indexes and arithmetic that aren't proved safe are checked at run time, and so is that a path's

@@ -27,6 +27,12 @@ fn Savings.new(paths: [RiskPath]) -> Savings {
 
 fn Savings.between(self, a: Int, b: Int) -> Int { @by_pair[a * @path_count + b] }
 
+// The savings of just these paths, which are numbered by their positions in `members`.
+fn Savings.among(self, members: [Int]) -> Savings {
+  by_pair = members.flat_map(a => members.map(b => u32(@between(a, b))))
+  Savings { path_count: members.size, by_pair }
+}
+
 // The different amounts that some pair saves, from the least to the most.
 fn Savings.amounts(self) -> List<Int> {
   var amounts = Set<Int>()
@@ -48,10 +54,11 @@ pub fn arrange(paths: [RiskPath]) -> List<RiskPath> {
   claim is_permutation(result, paths)
 
   savings = Savings(paths)
-  reordered(
-    paths,
-    if paths.size <= max_exact_paths { best_order(savings) } else { good_order(savings) },
-  )
+  if paths.size <= max_exact_paths { return reordered(paths, best_order(savings)) }
+
+  rough = good_order(savings)
+  refined = by_family(rough, savings)
+  reordered(paths, if savings.along(refined) > savings.along(rough) { refined } else { rough })
 }
 
 // Puts paths[order[0]] first, and so on. It only swaps, so a faulty order can't lose a path.
@@ -106,6 +113,22 @@ fn with_bit(set: Int, bit: Int) -> Int { set | (1 << bit) }
 // What `path` would save beside order[at], which is nothing if that's off either end.
 fn Savings.beside(self, order: [Int], at: Int, path: Int) -> Int {
   if order.get(at) is some(neighbor) { @between(neighbor, path) } else { 0 }
+}
+
+// Paths that share safeguards, directly or through others, are a family, and save nothing beside
+// any other path. This puts each family together, in its best order if it's small enough to search.
+fn by_family(order: [Int], savings: Savings) -> List<Int> {
+  var families = UnionFind.new()
+  for a in 0..savings.path_count {
+    for b in 0..a {
+      if savings.between(a, b) > 0 { _ = families.union(a, b) }
+    }
+  }
+
+  order.group_by(path => families.find(path)).values().flat_map(members => {
+    if members.size > max_exact_paths { return members }
+    best_order(savings.among(members)).map(at => members[at])
+  })
 }
 
 // An order that's at least as good as the given one, though it may not be the best.

@@ -41,4 +41,11 @@ expect_prompt "many safeguards on no path"
 } > plan
 expect_prompt "two long paths among many"
 
+{
+  echo 'event: E'
+  seq -f 'safeguard: S%g' 40
+  for family in $(seq 40); do repeat 16 "cause: C\n- S$family\n"; done
+} > plan
+expect_prompt "many families that are just small enough for the exact search"
+
 exit "$status"
