@@ -75,7 +75,9 @@ Only tested:
   and one of 16. On a larger side, each family of up to 16 paths that share safeguards, directly or
   through others, gets that search. A larger family only has to match or beat the order that you
   gave.
-- Saving the picture, and that a run finishes without a panic.
+- Saving the picture, keeping it from overwriting the plan, and that a run finishes promptly and
+  without a panic.
 
 Indexes and arithmetic that aren't proved safe are checked at run time, and so is that a path's
-safeguards exist and that no row has a negative height.
+safeguards exist, that the search's order has each path once, that columns rise along a row, and that
+no row has a negative height.

@@ -61,8 +61,9 @@ pub fn arrange(paths: [RiskPath]) -> List<RiskPath> {
   reordered(paths, if savings.along(refined) > savings.along(rough) { refined } else { rough })
 }
 
-// Puts paths[order[0]] first, and so on. It only swaps, so a faulty order can't lose a path.
+// Puts paths[order[0]] first, and so on.
 fn reordered(paths: [RiskPath], order: [Int]) -> List<RiskPath> {
+  require order.sorted() == List.filled_by(paths.size, at => at)
   claim is_permutation(result, paths)
 
   var rows = copy paths, origins = List.filled_by(paths.size, at => at)

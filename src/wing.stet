@@ -78,6 +78,7 @@ fn width_of(grid: [Cells]) -> Size {
 
 // Leaves cells empty until each safeguard reaches its column.
 fn spread(safeguards: [SafeguardId], chosen: [Size]) -> Cells {
+  require every at in 1..chosen.size { chosen[at - 1] < chosen[at] }
   claim result.filter_map(cell => cell) == safeguards
 
   var cells: Cells = []
