@@ -8,9 +8,9 @@
 - **Is a good order enough when more than 16 paths share safeguards,** directly or through others?
   The exact search doubles in cost with each path, so they get a quick one, which may repeat a box
   that the best order wouldn't.
-- **Must rule 10 hold for characters that Arial lacks?** The viewer picks their font, so their widths
-  are guessed, and a long run of very wide ones, such as ⟶, still spills. SVG's `textLength` could
-  force a fit, but would stretch ordinary Arabic and Hebrew.
+- **Must rule 10 hold for characters that Arial lacks?** The viewer picks their font, so their
+  widths are guessed, and a long run of very wide ones, such as ⟶, still spills. SVG's `textLength`
+  could force a fit, but would stretch ordinary Arabic and Hebrew.
 
 ## Rules that must always hold
 1. A path is flagged if it has no safeguards, or if one lost service would disable them all. No
