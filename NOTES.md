@@ -1,20 +1,12 @@
 # Notes
 
 ## Open questions
-- **Can a service rely on another,** as a router relies on power? The spec only has safeguards rely
-  on things, so the plan has to list all that a safeguard needs, directly or not.
-- **Is a lone safeguard that relies on nothing "one thing"?** It's taken not to be, since no lost
-  service would disable it. Its path isn't flagged.
-- **Is a good order enough when more than 16 paths share safeguards,** directly or through others?
-  The exact search doubles in cost with each path, so they get a quick one, which may repeat a box
-  that the best order wouldn't.
-- **Must rule 10 hold for characters that Arial lacks?** The viewer picks their font, so their
-  widths are guessed, and a long run of very wide ones, such as ⟶, still spills. SVG's `textLength`
-  could force a fit, but would stretch ordinary Arabic and Hebrew.
+- **Should the report's counts have commas from 1,000 up?** They do, as in `leaves 2,000
+  unprotected`, since they're the picture's counts. Safeguards' numbers have none in either.
 
 ## Rules that must always hold
-1. A path is flagged if it has no safeguards, or if one lost service would disable them all. No
-   other path is.
+1. A path is flagged if it has no safeguards, or if one lost service would disable them all, however
+   long the chain. No other path is.
 2. Every cause and consequence that I listed is drawn once, on its own side.
 3. Along each path I meet all of its safeguards, in the order that I gave.
 4. A box never lies across a path that it doesn't protect.
@@ -24,7 +16,11 @@
 7. A misspelled name never hides a flag.
 8. The key counts a path under every service whose loss would disable all its safeguards.
 9. Every path's line reaches the event.
-10. I can read every word: none spills out of its box, is cut off by the page, or is hidden.
+10. I can read every word: none spills out of its box, is cut off by the page, or is hidden. For
+    characters that Arial lacks, estimated widths are enough.
+11. A backup never hides a flag when the same loss takes it down too.
+12. The report and the picture always agree.
+13. An ordinary word of up to 20 letters is never cut in two.
 
 ## Other rules
 - Fewer boxes count for more than a narrow picture, so paths that share safeguards in a long chain
@@ -35,8 +31,22 @@
 - A safeguard may be on both sides, or twice on one path. A box never spans the two sides.
 - A safeguard that's on no path keeps its number, and the key lists it under "On no path".
 - A side with no paths is drawn with the words "None listed".
-- The key says which safeguards each service would disable, and how many paths that leaves
-  unprotected. It doesn't count paths that had no safeguards to begin with.
+- The key says which other services each loss would take down, if any, which safeguards it would
+  disable, and how many paths that leaves unprotected. It doesn't count paths that had no safeguards
+  to begin with.
+- A lone safeguard that relies on nothing doesn't flag its path.
+- A box shows its `relies on:` tags, then a framed group for each `any of` line, then dashed tags for
+  the other losses that would disable it. Each lists its services in the order of their
+  declarations. A service in a group also gets a dashed tag if losing it alone disables the box.
+- The key explains dashed tags only if a box has one, so a safeguard on no path doesn't count.
+- An ordinary word has letters and perhaps apostrophes, but no digits, and isn't Chinese, Japanese or
+  Korean. Up to three signs after it, such as a hyphen or a comma, stay with it, as do up to three
+  between a space and it. Anything else that's wider than a line is cut where the line is full.
+- If an ordinary word wouldn't fit, the event grows wider, or all that side's boxes or labels do.
+- A `relies on` line of either kind can't go below `services:`. An `any of` line may repeat a name,
+  so long as it has two different ones.
+- A loop is a mistake even if no safeguard relies on it. Its message starts from the loop's first
+  declared service, at the line where that one names the next.
 - A plan is UTF-8. Keywords and names ignore case and extra spaces, and a name may be used above its
   declaration. A comment takes a whole line. A service's name can't have a comma.
 - Names ignore invisible characters, such as a soft hyphen. A name that has only those is refused.
