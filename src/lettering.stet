@@ -4,6 +4,8 @@ import unicode/wrapping
 
 pub const font_family = "Arial, Helvetica, 'Liberation Sans', sans-serif"
 const emoji_width = 125  // In hundredths of the font's size.
+const max_word_letters = 20
+const max_punctuation = 3  // How many signs stay with a word, at either end.
 
 pub table Style | size: Int | is_bold: Bool {
   title         | 26        | true
@@ -58,7 +60,8 @@ fn advance_by_kind(char: Char) -> Int {
   }
 }
 
-// Breaks text into lines at its spaces, and inside any word that's wider than a line.
+// Breaks text into lines at its spaces. What's still wider than a line is broken where the line is
+// full, but never inside an ordinary word that fits on one.
 pub fn Style.wrap(self, text: Str, max_width: Int) -> List<Text> {
   wrapping
     .at_spaces(text, F64(max_width), word => F64(@width_of(word)))
@@ -66,18 +69,73 @@ pub fn Style.wrap(self, text: Str, max_width: Int) -> List<Text> {
 }
 
 fn Style.split_to_fit(self, line: Str, max_width: Int) -> List<Text> {
+  if @width_of(line) <= max_width { return [line] }
+  parts = unbreakable_parts(line).flat_map(part => {
+    if @width_of(part) <= max_width { [part] } else { letters_of(part) }
+  })
+
   var pieces = List<Text>(), piece = "", hundredths = 0
-  for letter in unicode.graphemes(line) {
-    more = hundredths_of(letter)
+  for part in parts {
+    more = hundredths_of(part)
     if not piece.is_empty() and @to_pixels(hundredths + more) > max_width {
       pieces.push(replace(edit piece, ""))
       hundredths = 0
     }
 
-    piece.add(letter)
+    piece.add(part)
     hundredths += more
   }
 
   pieces.push(piece)
   pieces
+}
+
+// Splits text that has no spaces into its ordinary words, each with its punctuation, and the single
+// characters between them. So "Cross-contamination" has the parts "Cross-" and "contamination".
+fn unbreakable_parts(text: Str) -> List<Text> {
+  letters = letters_of(text)
+  var parts = List<Text>(), follows_word = false, follows_opening = false
+  for at, run in letters.chunks_by(letter => kind_of(letter)) {
+    is_word = is_ordinary_word(run)
+    is_punctuation = kind_of(run[0]) is :sign and run.size <= max_punctuation
+    if is_word and follows_opening {
+      parts = [parts.join("") + run.join("")]
+    } else if is_word {
+      parts.push(run.join(""))
+    } else if is_punctuation and follows_word {
+      parts[parts.size - 1].add(run.join(""))
+    } else {
+      parts.extend(run)
+    }
+
+    follows_word = is_word
+    follows_opening = is_punctuation and at == 0
+  }
+
+  parts
+}
+
+fn letters_of(text: Str) -> List<Text> { unicode.graphemes(text).map(letter => Text(letter)) }
+
+type Kind = in_word | sign | wide
+
+fn kind_of(letter: Str) -> Kind {
+  match base_of(letter) {
+    '\'' | '’' => :in_word
+    char if unicode.is_punctuation_or_symbol(char) => :sign
+    char if unicode.char_width(char) == 2 => :wide  // East Asian text may break anywhere.
+    else => :in_word
+  }
+}
+
+// The character that a letter's accents are on.
+fn base_of(letter: Str) -> Char { letter.chars.first() else panic("a letter is never empty") }
+
+fn is_ordinary_word(run: [Text]) -> Bool {
+  bases = run.map(letter => base_of(letter))
+  kind_of(run[0]) is :in_word
+    and 1 <= bases.count(unicode.is_letter) <= max_word_letters
+    and not bases.any(unicode.is_digit)
+    // Accents and apostrophes aren't letters, so a heap of them could make a word of any width.
+    and run.sum(letter => hundredths_of(letter)) <= max_word_letters * emoji_width
 }

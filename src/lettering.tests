@@ -39,3 +39,30 @@ test "no character is wider in Arial than its estimate" {
 
   expect too_wide.join("") == ""
 }
+
+test "words that are joined by a sign break after it, and only if they have to" {
+  expect Style.body.wrap("Cross-contamination", 124) == ["Cross-", "contamination"]
+  expect Style.body.wrap("No Cross-contamination", 140) == ["No", "Cross-contamination"]
+  expect Style.body.wrap("Push-to-exit-mechanism", 124) == ["Push-to-exit-", "mechanism"]
+  expect Style.body.wrap("heating/refrigeration", 100) == ["heating/", "refrigeration"]
+}
+
+test "an ordinary word keeps its accents, its apostrophe and its punctuation" {
+  word = each(
+    "internationalization",
+    "(internationalization),",
+    "“Contamination”?",
+    "superintendent's",
+    "l’électroménager",
+    "de\u{301}sinte\u{301}ressement",
+    "con\u{ad}tam\u{ad}ination",
+    "электроснабжение",
+  )
+  expect unbreakable_parts(word) == [word]
+}
+
+test "anything else may break anywhere" {
+  text = each("internationalizations", "SN12345678AB", "非常口の扉", "-----", "A{"'".repeat(100)}")
+  expect unbreakable_parts(text).size == text.char_count()
+  expect unbreakable_parts("Fire!!!!") == ["Fire", "!", "!", "!", "!"]
+}
