@@ -41,7 +41,7 @@
 - The key explains dashed tags only if a box has one, so a safeguard on no path doesn't count.
 - An ordinary word has letters and perhaps apostrophes, but no digits, and isn't Chinese, Japanese or
   Korean. Up to three signs after it, such as a hyphen or a comma, stay with it, as do up to three
-  between a space and it. Anything else that's wider than a line is cut where the line is full.
+  opening quotes or brackets. Anything else that's wider than a line is cut where the line is full.
 - If an ordinary word wouldn't fit, the event grows wider, or all that side's boxes or labels do.
 - A `relies on` line of either kind can't go below `services:`. An `any of` line may repeat a name,
   so long as it has two different ones.

@@ -16,16 +16,19 @@ pub table Alignment | anchor: Str {
 pub type Card {
   pub readonly width: Int,
   pub readonly height: Int = 0,
+  pub readonly needed_width: Int,  // More than `width` if an ordinary word had to be cut.
   alignment: Alignment,
   parts: List<Html> = [],
 }
 
-pub fn Card.new(width: Int, alignment: Alignment = :left) -> Card { Card { width, alignment } }
+pub fn Card.new(width: Int, alignment: Alignment = :left) -> Card {
+  Card { width, needed_width: width, alignment }
+}
 
 pub fn Card.add_text(edit self, text: Str, style: Style, color: Str) {
   if @height > 0 { @height += paragraph_gap }
   x = if @alignment is :center { @width / 2 } else { 0 }
-  lines = style.wrap(text, @width)
+  lines = @wrap(text, style)
   @parts.push(paragraph(lines, x, @height, style, color))
   @height += lines.size * style.line_height()
 }
@@ -34,7 +37,7 @@ pub fn Card.add_text(edit self, text: Str, style: Style, color: Str) {
 pub fn Card.add_tags(edit self, plan: Plan, services: [ServiceId]) {
   var left = 0, top = @height + tag_gap
   for service in services {
-    lines = Style.small.wrap(plan.services[service], @width - 2 * tag_padding)
+    lines = @wrap(plan.services[service], :small, tag_padding)
     width = (lines.map(line => Style.small.width_of(line)).max() else 0) + 2 * tag_padding
     height = lines.size * Style.small.line_height() + 3
     if left + width > @width {
@@ -50,6 +53,12 @@ pub fn Card.add_tags(edit self, plan: Plan, services: [ServiceId]) {
     left += width + tag_gap
     @height = max(@height, top + height)
   }
+}
+
+fn Card.wrap(edit self, text: Str, style: Style, padding: Int = 0) -> List<Text> {
+  room = @width - 2 * padding
+  @needed_width = max(@needed_width, style.width_for_words(text, room) + 2 * padding)
+  style.wrap(text, room)
 }
 
 pub fn Card.draw(self, left: Int, top: Int) -> Html {

@@ -1,8 +1,6 @@
 // Turns a wing's rows and columns into pixels. The center of the knot is at (0, 0).
 import ./wing { Span }
 
-pub const label_width = 176
-pub const box_width = 144
 pub const rim = 24  // The cloth that shows around the rows.
 const row_gap = 20
 const column_gap = 26
@@ -22,8 +20,12 @@ pub table Side | sign: Int {
   consequences | 1
 }
 
+// How wide all of a side's labels are, and all of its boxes.
+pub data Widths { label: Size = 176, box: Size = 144 }
+
 pub type Frame {
   pub readonly side: Side,
+  pub readonly widths: Widths,
   row_edges: List<Int>,  // The top of each row, and of the one that would come after the last.
   column_count: Int,
   knot_radius: Int,
@@ -36,7 +38,13 @@ spec fn are_spaced(edges: [Int]) -> Bool {
   }
 }
 
-pub fn Frame.new(side: Side, row_heights: [Int], column_count: Int, knot_radius: Int) -> Frame {
+pub fn Frame.new(
+  side: Side,
+  row_heights: [Int],
+  column_count: Int,
+  knot_radius: Int,
+  widths: Widths = Widths {},
+) -> Frame {
   require row_heights.all(height => height >= 0)
 
   // Each row gets the height that it asked for.
@@ -49,7 +57,7 @@ pub fn Frame.new(side: Side, row_heights: [Int], column_count: Int, knot_radius:
   var row_edges: List<Int> = [-height / 2]
   for row, row_height in row_heights { row_edges.push(row_edges[row] + row_height + row_gap) }
 
-  Frame { side, row_edges, column_count, knot_radius }
+  Frame { side, widths, row_edges, column_count, knot_radius }
 }
 
 spec fn Frame.row_count(self) -> Int { @row_edges.size - 1 }
@@ -64,10 +72,10 @@ pub fn Frame.inner_x(self) -> Int {
 }
 
 pub fn Frame.outer_x(self) -> Int {
-  @inner_x() + @side.sign * (@columns_width() + label_width + rim)
+  @inner_x() + @side.sign * (@columns_width() + @widths.label + rim)
 }
 
-fn Frame.columns_width(self) -> Int { @column_count * (box_width + column_gap) }
+fn Frame.columns_width(self) -> Int { @column_count * (@widths.box + column_gap) }
 
 // Where a row's cause or consequence is written.
 pub fn Frame.label(self, row: Int) -> Rect {
@@ -76,7 +84,7 @@ pub fn Frame.label(self, row: Int) -> Rect {
     :consequences => @inner_x() + @columns_width()
   }
 
-  @across_rows(row, row, left, label_width)
+  @across_rows(row, row, left, @widths.label)
 }
 
 // Time runs from left to right on both sides, so the columns aren't mirrored.
@@ -86,8 +94,8 @@ pub fn Frame.box(self, span: Span) -> Rect {
     :consequences => @inner_x()
   }
 
-  left = first_left + span.column * (box_width + column_gap)
-  @across_rows(span.first_row, span.last_row, left, box_width)
+  left = first_left + span.column * (@widths.box + column_gap)
+  @across_rows(span.first_row, span.last_row, left, @widths.box)
 }
 
 fn Frame.across_rows(self, first: Int, last: Int, left: Int, width: Int) -> Rect {

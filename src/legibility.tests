@@ -13,19 +13,56 @@ test "everything on a generated plan's picture can be read" (seed: u32) {
 
 type Part = title | event | service | safeguard | path | unused_safeguard
 
+// A plan in which one part has the given name.
+fn plan_naming(part: Part, name: Str) -> Plan {
+  Plan {
+    title: if part is :title { name } else { "Title" },
+    event: if part is :event { name } else { "Event" },
+    services: [if part is :service { name } else { "power" }, "phone"],
+    safeguards: [
+      Safeguard { name: if part is :safeguard { name } else { "Used" }, relies_on: [0, 1] },
+      Safeguard { name: if part is :unused_safeguard { name } else { "Unused" } },
+    ],
+    causes: [RiskPath { name: if part is :path { name } else { "Cause" }, safeguards: [0] }],
+  }
+}
+
 test "a very long name makes room for itself, whatever it names" {
   long = each("the fire door ".repeat(150).trim(), "W".repeat(600))
+  expect_legible(plan_naming(each(Part.all), long))
+}
+
+test "an ordinary word is whole wherever it's drawn" {
+  word = each(
+    "Contamination",
+    "telecommunications",
+    "(INTERNATIONALIZATION),",
+    "ЭЛЕКТРООБОРУДОВАНИЕ",
+    "W".repeat(20),
+  )
   part = each(Part.all)
-  expect_legible(Plan {
-    title: if part is :title { long } else { "Title" },
-    event: if part is :event { long } else { "Event" },
-    services: [if part is :service { long } else { "power" }, "phone"],
-    safeguards: [
-      Safeguard { name: if part is :safeguard { long } else { "Used" }, relies_on: [0, 1] },
-      Safeguard { name: if part is :unused_safeguard { long } else { "Unused" } },
-    ],
-    causes: [RiskPath { name: if part is :path { long } else { "Cause" }, safeguards: [0] }],
-  })
+  named = plan_naming(part, each(word, "the {word} fails", "Cross-{word}", "{word}/gas"))
+  expect_legible(named)
+
+  // A service is on its box, on the flag and in the key.
+  drawn = view(picture.draw(named)).figures.sum(figure => figure.words().count(word))
+  expect drawn == if part is :service { 3 } else { 1 }
+}
+
+test "only the boxes or the labels that need it are widened, and only for an ordinary word" {
+  (part, name, wider) = each(
+    (Part.safeguard, "TELECOMMUNICATIONS", "safeguard"),
+    (Part.path, "TELECOMMUNICATIONS", "path"),
+    (Part.service, "telecommunications", "safeguard"),
+    (Part.safeguard, "Cross-contamination", "neither"),
+    (Part.safeguard, "INTERNATIONALIZATIONS", "neither"),
+    (Part.unused_safeguard, "TELECOMMUNICATIONS", "neither"),
+  )
+  drawing = view(picture.draw(plan_naming(part, name)))
+  for (class, usual) in [("safeguard", 144), ("path", 176)] {
+    outline = drawing.all(class)[0].outline()
+    expect (outline.right - outline.left != usual) == (class == wider)
+  }
 }
 
 test "names can be read, whichever of Arial's characters they're made of" (seed: u32) {

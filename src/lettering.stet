@@ -90,26 +90,38 @@ fn Style.split_to_fit(self, line: Str, max_width: Int) -> List<Text> {
   pieces
 }
 
+// The least width, from `min_width` up, at which `wrap` keeps every ordinary word whole.
+pub fn Style.width_for_words(self, text: Str, min_width: Int) -> Int {
+  var width = min_width
+  for word in text.words() {
+    if @width_of(word) <= width { continue }
+    for part in unbreakable_parts(word) {
+      if unicode.grapheme_count(part) > 1 { width = max(width, @width_of(part)) }
+    }
+  }
+
+  width
+}
+
 // Splits text that has no spaces into its ordinary words, each with its punctuation, and the single
 // characters between them. So "Cross-contamination" has the parts "Cross-" and "contamination".
 fn unbreakable_parts(text: Str) -> List<Text> {
   letters = letters_of(text)
-  var parts = List<Text>(), follows_word = false, follows_opening = false
-  for at, run in letters.chunks_by(letter => kind_of(letter)) {
-    is_word = is_ordinary_word(run)
-    is_punctuation = kind_of(run[0]) is :sign and run.size <= max_punctuation
-    if is_word and follows_opening {
-      parts = [parts.join("") + run.join("")]
-    } else if is_word {
-      parts.push(run.join(""))
-    } else if is_punctuation and follows_word {
+  var parts = List<Text>(), follows_word = false
+  var openers = 0  // How many of the last parts would belong to a word that came next.
+  for run in letters.chunks_by(letter => kind_of(letter)) {
+    (kind, is_word) = (kind_of(run[0]), is_ordinary_word(run))
+    is_opening = kind is :opening_bracket or (kind is :sign and parts.size == openers)
+    if is_word {
+      parts.push((parts.split_off(parts.size - openers) + run).join(""))
+    } else if follows_word and kind is :sign and run.size <= max_punctuation {
       parts[parts.size - 1].add(run.join(""))
     } else {
       parts.extend(run)
     }
 
     follows_word = is_word
-    follows_opening = is_punctuation and at == 0
+    openers = if is_opening { min(openers + run.size, max_punctuation) } else { 0 }
   }
 
   parts
@@ -117,11 +129,12 @@ fn unbreakable_parts(text: Str) -> List<Text> {
 
 fn letters_of(text: Str) -> List<Text> { unicode.graphemes(text).map(letter => Text(letter)) }
 
-type Kind = in_word | sign | wide
+type Kind = in_word | opening_bracket | sign | wide
 
 fn kind_of(letter: Str) -> Kind {
   match base_of(letter) {
     '\'' | '’' => :in_word
+    char if unicode.category(char) is :open_punctuation => :opening_bracket
     char if unicode.is_punctuation_or_symbol(char) => :sign
     char if unicode.char_width(char) == 2 => :wide  // East Asian text may break anywhere.
     else => :in_word

@@ -45,6 +45,7 @@ test "words that are joined by a sign break after it, and only if they have to" 
   expect Style.body.wrap("No Cross-contamination", 140) == ["No", "Cross-contamination"]
   expect Style.body.wrap("Push-to-exit-mechanism", 124) == ["Push-to-exit-", "mechanism"]
   expect Style.body.wrap("heating/refrigeration", 100) == ["heating/", "refrigeration"]
+  expect Style.body.wrap("alarm(refrigeration)", 100) == ["alarm", "(refrigeration)"]
 }
 
 test "an ordinary word keeps its accents, its apostrophe and its punctuation" {

@@ -38,9 +38,10 @@ pub fn draw(plan: Plan) -> Text {
 
 // A long event gets longer lines, so that it still suits a circle.
 fn event_card(event: Str) -> Card {
-  area = lettering.Style.heading.width_of(event) * lettering.Style.heading.line_height()
-  var card = Card(max(120, area.isqrt()), :center)
-  card.add_text(event, :heading, palette.paper)
+  style = lettering.Style.heading
+  area = style.width_of(event) * style.line_height()
+  var card = Card(style.width_for_words(event, max(120, area.isqrt())), :center)
+  card.add_text(event, style, palette.paper)
   card
 }
 

@@ -2,7 +2,7 @@
 import markup
 import ./card { Card }
 import ./flags { flag_for }
-import ./geometry { Frame, Rect, Side, box_width, label_width }
+import ./geometry { Frame, Rect, Side, Widths }
 import ./lettering { Style }
 import ./palette
 import ./plan { Plan, RiskPath, SafeguardId, number_of }
@@ -22,8 +22,9 @@ pub fn draw_wing(plan: Plan, side: Side, knot_radius: Int) -> WingPicture {
   }
 
   wing = Wing(paths)
-  row_heights = wing.rows.map(path => row_height(plan, path))
-  frame = Frame(side, row_heights, wing.column_count(), knot_radius)
+  widths = widths_for(plan, wing)
+  row_heights = wing.rows.map(path => row_height(plan, path, widths))
+  frame = Frame(side, row_heights, wing.column_count(), knot_radius, widths)
 
   var markup = draw_cloth(frame, cloth)
   markup.add(draw_note(caption, :heading, frame, -frame.inner_reach() - padding, trim))
@@ -36,23 +37,37 @@ pub fn draw_wing(plan: Plan, side: Side, knot_radius: Int) -> WingPicture {
   WingPicture { frame, markup }
 }
 
-fn row_height(plan: Plan, path: RiskPath) -> Int {
-  // The row has room for all that's in its label, and in each of its boxes.
-  claim result >= label_card(plan, path).height + 2 * padding
-  claim every id in path.safeguards {
-    result >= band_height + box_card(plan, id).height + 2 * padding
+// Labels and boxes have their usual widths, unless an ordinary word needs more.
+fn widths_for(plan: Plan, wing: Wing) -> Widths {
+  var widths = Widths {}
+  for path in wing.rows {
+    widths.label = label_card(plan, path, widths.label).needed_width + 2 * padding
   }
 
-  var tallest = label_card(plan, path).height
+  for span in wing.spans {
+    widths.box = box_card(plan, span.safeguard, widths.box).needed_width + 2 * padding
+  }
+
+  widths
+}
+
+fn row_height(plan: Plan, path: RiskPath, widths: Widths) -> Int {
+  // The row has room for all that's in its label, and in each of its boxes.
+  claim result >= label_card(plan, path, widths.label).height + 2 * padding
+  claim every id in path.safeguards {
+    result >= band_height + box_card(plan, id, widths.box).height + 2 * padding
+  }
+
+  var tallest = label_card(plan, path, widths.label).height
   for id in path.safeguards {
-    tallest = max(tallest, band_height + box_card(plan, id).height)
+    tallest = max(tallest, band_height + box_card(plan, id, widths.box).height)
   }
 
   max(tallest + 2 * padding, min_row_height)
 }
 
-fn label_card(plan: Plan, path: RiskPath) -> Card {
-  var card = Card(label_width - 2 * padding)
+fn label_card(plan: Plan, path: RiskPath, width: Int) -> Card {
+  var card = Card(width - 2 * padding)
   card.add_text(path.name, :name, palette.paper)
   match flag_for(path, plan.safeguards) {
     none => {}
@@ -66,8 +81,8 @@ fn label_card(plan: Plan, path: RiskPath) -> Card {
   card
 }
 
-fn box_card(plan: Plan, id: SafeguardId) -> Card {
-  var card = Card(box_width - 2 * padding)
+fn box_card(plan: Plan, id: SafeguardId, width: Int) -> Card {
+  var card = Card(width - 2 * padding)
   card.add_text(plan.safeguards[id].name, :body, palette.ink)
   card.add_tags(plan, plan.safeguards[id].relies_on)
   card
@@ -86,9 +101,9 @@ fn draw_cloth(frame: Frame, color: Str) -> Html {
 
 // Writes on the cloth, in the column of labels.
 fn draw_note(text: Str, style: Style, frame: Frame, y: Int, color: Str) -> Html {
-  var card = Card(label_width, :center)
+  var card = Card(frame.widths.label, :center)
   card.add_text(text, style, color)
-  x = frame.outer_x() - frame.side.sign * (geometry.rim + label_width / 2)
+  x = frame.outer_x() - frame.side.sign * (geometry.rim + frame.widths.label / 2)
   card.draw_centered(x, y)
 }
 
@@ -108,7 +123,7 @@ fn draw_path(plan: Plan, path: RiskPath, frame: Frame, row: Int, trim: Str) -> H
   var parts: List<Html> = [
     "<path d='{route}' fill='none' stroke='{stroke}' stroke-width='{thickness}'/>",
     rounded(label, fill, fill),
-    label_card(plan, path).draw_centered(x, y),
+    label_card(plan, path, label.width).draw_centered(x, y),
   ]
   if is_flagged { parts.push(draw_flag(label.right(), label.top)) }
   "<g class='path'>{parts}</g>\n"
@@ -130,7 +145,7 @@ fn draw_box(plan: Plan, id: SafeguardId, box: Rect, trim: Str) -> Html {
     rounded(box, palette.paper, trim),
     rounded(band, trim, trim),
     number.draw_centered(band.center_x(), band.center_y()),
-    box_card(plan, id).draw_centered(box.center_x(), box.center_y() + band_height / 2),
+    box_card(plan, id, box.width).draw_centered(box.center_x(), box.center_y() + band_height / 2),
   ]
   "<g class='safeguard'>{parts}</g>\n"
 }
