@@ -37,7 +37,7 @@ pub fn Card.add_text(edit self, text: Str, style: Style, color: Str) {
 pub fn Card.add_tags(edit self, plan: Plan, services: [ServiceId]) {
   var left = 0, top = @height + tag_gap
   for service in services {
-    lines = @wrap(plan.services[service], :small, tag_padding)
+    lines = @wrap(plan.services[service].name, :small, tag_padding)
     width = (lines.map(line => Style.small.width_of(line)).max() else 0) + 2 * tag_padding
     height = lines.size * Style.small.line_height() + 3
     if left + width > @width {

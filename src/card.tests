@@ -1,3 +1,5 @@
+import ./samples { services_named }
+
 test "a card grows by each line of its text" {
   var card = Card(110)
   card.add_text("Crash bar on the fire door", :body, "black")
@@ -12,7 +14,7 @@ test "text can't become markup" {
 }
 
 test "tags share a row until it's full" {
-  named = Plan { event: "Event", services: ["power", "phone", "internet"] }
+  named = Plan { event: "Event", services: services_named(["power", "phone", "internet"]) }
   var card = Card(120)
   card.add_tags(named, [])
   expect card.height == 0

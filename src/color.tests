@@ -1,7 +1,7 @@
 // These tests judge what the colors on a picture tell its reader.
 import ./picture
 import ./plan { Plan, RiskPath, Safeguard }
-import ./samples { plan_from }
+import ./samples { plan_from, services_named }
 import ./viewer { Figure, contrast, is_red, view }
 
 fn has_red(figure: Figure) -> Bool {
@@ -44,7 +44,7 @@ test "eight services have eight colors, which are the same on boxes, on flags an
   ids = List.filled_by(8, id => Size(id))
   drawing = view(picture.draw(Plan {
     event: "Event",
-    services: ids.map(id => "service {id}"),
+    services: services_named(ids.map(id => "service {id}")),
     safeguards: [Safeguard { name: "Guard", relies_on: ids[1..] }],
     causes: [RiskPath { name: "Cause", safeguards: [0] }],
   }))

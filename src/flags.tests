@@ -1,3 +1,5 @@
+import ./samples { services_named }
+
 const power = 0
 const internet = 1
 const phone = 2
@@ -33,7 +35,7 @@ test "a safeguard on another path is no help" {
 test "a path counts under each service that would leave it unprotected, and is flagged once" {
   counted = Plan {
     event: "Event",
-    services: ["power", "internet", "phone"],
+    services: services_named(["power", "internet", "phone"]),
     safeguards: [
       Safeguard { name: "camera", relies_on: [power, internet] },
       Safeguard { name: "help line", relies_on: [internet, phone] },

@@ -4,7 +4,7 @@ import random
 import ./arial
 import ./picture
 import ./plan { Plan, RiskPath, Safeguard }
-import ./samples { one_of, plan_from }
+import ./samples { one_of, plan_from, services_named }
 import ./viewer { Area, Figure, Mark, Point, around, contrast, view }
 
 test "everything on a generated plan's picture can be read" (seed: u32) {
@@ -18,7 +18,7 @@ fn plan_naming(part: Part, name: Str) -> Plan {
   Plan {
     title: if part is :title { name } else { "Title" },
     event: if part is :event { name } else { "Event" },
-    services: [if part is :service { name } else { "power" }, "phone"],
+    services: services_named([if part is :service { name } else { "power" }, "phone"]),
     safeguards: [
       Safeguard { name: if part is :safeguard { name } else { "Used" }, relies_on: [0, 1] },
       Safeguard { name: if part is :unused_safeguard { name } else { "Unused" } },
@@ -75,7 +75,7 @@ test "names can be read, whichever of Arial's characters they're made of" (seed:
   expect_legible(Plan {
     title: name,
     event: name,
-    services: [name, name],
+    services: services_named([name, name]),
     safeguards: [Safeguard { name, relies_on: [0] }, Safeguard { name }],
     causes: [RiskPath { name, safeguards: [0] }],
   })
@@ -85,7 +85,7 @@ test "many services make room for their tags, and for many rows of the key" {
   ids = List.filled_by(40, id => Size(id))
   expect_legible(Plan {
     event: "Event",
-    services: ids.map(id => "service {id}"),
+    services: services_named(ids.map(id => "service {id}")),
     safeguards: ids.map(id => Safeguard { name: "Guard", relies_on: ids[id..] }),
     consequences: [RiskPath { name: "Harm", safeguards: [0] }],
   })

@@ -1,6 +1,6 @@
 // These tests read the SVG back, and judge it by what someone who looked at it would see.
 import ./plan { RiskPath, Safeguard }
-import ./samples { Rows, ids_of, paths_of, plan_from, shared_by_neighbors }
+import ./samples { Rows, ids_of, paths_of, plan_from, services_named, shared_by_neighbors }
 import ./viewer { Figure, view }
 
 fn plan_of(causes: Rows, consequences: Rows) -> Plan {
@@ -61,7 +61,7 @@ test "a path is drawn flagged just when losing a service leaves it no safeguard"
   rows: Rows,
   needs: [Needs; 5],
 ) {
-  var drawn = Plan { ..plan_of(rows, rows), services: ["power", "phone", "staff"] }
+  var drawn = Plan { ..plan_of(rows, rows), services: services_named(["power", "phone", "staff"]) }
   for id in 0..5 {
     for service in 0..3 {
       if needs[id][service] { drawn.safeguards[id].relies_on.push(service) }
@@ -71,8 +71,8 @@ test "a path is drawn flagged just when losing a service leaves it no safeguard"
   labels = view(draw(drawn)).all("path")
   for at, row in rows {
     var fatal = List<Text>()
-    for lost, name in drawn.services {
-      if row.count(id => not needs[id][lost]) == 0 { fatal.push(name) }
+    for lost, service in drawn.services {
+      if row.count(id => not needs[id][lost]) == 0 { fatal.push(service.name) }
     }
 
     caption = if row.is_empty() {
@@ -93,7 +93,7 @@ test "a path is drawn flagged just when losing a service leaves it no safeguard"
 }
 
 test "a box has a tag, in the service's color, for each thing that it relies on" {
-  var drawn = Plan { ..plan_of([[0]], []), services: ["power", "phone", "staff"] }
+  var drawn = Plan { ..plan_of([[0]], []), services: services_named(["power", "phone", "staff"]) }
   drawn.safeguards[0].relies_on = [0, 2]
   [box] = view(draw(drawn)).all("safeguard") else panic("there's one box")
   expect box.words() == "1 A power staff"
@@ -104,7 +104,7 @@ test "a box has a tag, in the service's color, for each thing that it relies on"
 test "the header counts the flags, and the key says what each lost service would do" {
   var drawn = Plan {
     ..plan_of([[0, 1], [0, 2], []], [[1], [3]]),
-    services: ["power", "phone", "staff"],
+    services: services_named(["power", "phone", "staff"]),
   }
 
   drawn.safeguards[0].relies_on = [0]
@@ -138,9 +138,9 @@ fn squeezed(text: Str) -> Text { text.replace(" ", "") }
 // The services whose loss would leave the path with none of the safeguards that it has.
 fn fatal_losses(plan: Plan, path: RiskPath) -> List<Text> {
   var fatal = List<Text>()
-  for lost, name in plan.services {
+  for lost, service in plan.services {
     working = path.safeguards.count(id => not plan.safeguards[id].relies_on.has(lost))
-    if working == 0 and path.safeguards.size > 0 { fatal.push(name) }
+    if working == 0 and path.safeguards.size > 0 { fatal.push(service.name) }
   }
 
   fatal
@@ -154,14 +154,14 @@ fn warning_for(plan: Plan, path: RiskPath) -> Text {
 
 fn box_words(plan: Plan, id: Int) -> Text {
   safeguard = plan.safeguards[id]
-  "{id + 1} {safeguard.name} {safeguard.relies_on.map(service => plan.services[service]).join(" ")}"
+  "{id + 1} {safeguard.name} {safeguard.relies_on.map(service => plan.services[service].name).join(" ")}"
 }
 
 fn key_words(plan: Plan) -> List<Text> {
   paths = plan.causes + plan.consequences
   ids = List.filled_by(plan.safeguards.size, id => Size(id))
   var entries = List<Text>()
-  for lost, name in plan.services {
+  for lost, service in plan.services {
     numbers = ids.filter(id => plan.safeguards[id].relies_on.has(lost)).map(id => "{id + 1}")
     disabled = match numbers.size {
       0 => "nothing"
@@ -169,13 +169,13 @@ fn key_words(plan: Plan) -> List<Text> {
       else => "safeguards"
     }
 
-    harm = match paths.count(path => fatal_losses(plan, path).has(name)) {
+    harm = match paths.count(path => fatal_losses(plan, path).has(service.name)) {
       0 => ""
       1 => "and leaves 1 path unprotected"
       count => "and leaves {count} paths unprotected"
     }
 
-    entries.push("{name} Losing it disables {disabled} {numbers.join(", ")} {harm}")
+    entries.push("{service.name} Losing it disables {disabled} {numbers.join(", ")} {harm}")
   }
 
   unused = ids

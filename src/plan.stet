@@ -3,7 +3,11 @@
 pub type ServiceId = Size    // A position in Plan.services.
 pub type SafeguardId = Size  // A position in Plan.safeguards.
 
-pub data Safeguard { name: Text, relies_on: List<ServiceId> = [] }
+// Something that may rely on services.
+pub data Dependent { name: Text, relies_on: List<ServiceId> = [] }
+
+pub type Service = Dependent
+pub type Safeguard = Dependent
 
 // A cause or a consequence, with its safeguards in the order in which they come into play.
 pub data RiskPath { name: Text, safeguards: List<SafeguardId> = [] }
@@ -11,7 +15,7 @@ pub data RiskPath { name: Text, safeguards: List<SafeguardId> = [] }
 pub data Plan {
   title: Text? = none,
   event: Text,
-  services: List<Text> = [],
+  services: List<Service> = [],
   safeguards: List<Safeguard> = [],
   causes: List<RiskPath> = [],
   consequences: List<RiskPath> = [],

@@ -3,7 +3,7 @@
 // Every safeguard and service has to be declared. Otherwise a misspelled one would count as a new,
 // independent thing, and could hide a flag.
 import unicode
-import ./plan { Plan, RiskPath, Safeguard, ServiceId }
+import ./plan { Plan, RiskPath, Safeguard, Service, ServiceId }
 
 part plan_file_rules
 
@@ -17,6 +17,7 @@ table Keyword | prefix: Str {
   title       | "title:"
   event       | "event:"
   services    | "services:"
+  service     | "service:"
   safeguard   | "safeguard:"
   relies_on   | "relies on:"
   cause       | "cause:"
@@ -85,11 +86,9 @@ fn plan_of(entries: [Entry]) -> Plan {
   var plan = Plan { title: only_value(entries, :title), event }
 
   var services = Names { kind: "service" }
-  for entry in entries_of(entries, :services) {
-    for name in entry.heading.names() { services.declare(name, entry.heading) }
-  }
-
-  plan.services = services.declared
+  service_entries = one_per_service(entries)
+  for entry in service_entries { services.declare(entry.heading.value, entry.heading) }
+  plan.services = service_entries.map(entry => Service { name: entry.heading.value })
 
   var safeguards = Names { kind: "safeguard" }
   declarations = entries_of(entries, :safeguard)
@@ -195,6 +194,24 @@ fn read_line(number: Int, written: Str) -> Line? {
 
 fn entries_of(entries: [Entry], keyword: Keyword) -> List<Entry> {
   entries.filter(entry => entry.heading.keyword == keyword)
+}
+
+// The "service:" entries, and one like them for each name on a "services:" line, in order.
+fn one_per_service(entries: [Entry]) -> List<Entry> {
+  var found = List<Entry>()
+  for entry in entries {
+    line = entry.heading
+    if line.keyword is :service {
+      if line.value.has(',') { fail line.mistake("a service's name can't have a comma") }
+      found.push(entry)
+    } else if line.keyword is :services {
+      for name in line.names() {
+        found.push(Entry { heading: Line { number: line.number, keyword: :service, value: name } })
+      }
+    }
+  }
+
+  found
 }
 
 fn only_value(entries: [Entry], keyword: Keyword) -> Text? {

@@ -1,5 +1,5 @@
 import random { Rng }
-import ./samples { one_of, plan_from }
+import ./samples { one_of, plan_from, services_named }
 
 const library: [u8] = embed "../examples/library.txt"
 
@@ -28,7 +28,7 @@ test "reads every part of a plan, whose names may be declared after they're used
   expect parse(text) == Plan {
     title: "Evenings",
     event: "Shut in: no way out",
-    services: ["power", "phone", "internet"],
+    services: services_named(["power", "phone", "internet"]),
     safeguards: [Safeguard { name: "Button", relies_on: [0, 2] }, Safeguard { name: "Bar, heavy" }],
     causes: [RiskPath { name: "Jam", safeguards: [1, 0] }],
     consequences: [RiskPath { name: "Panic" }],
@@ -60,6 +60,14 @@ test "a misspelled name is refused" {
 test "a name is declared once" {
   expect refusal("event: E\nservices: power, Power") == `2: the service "Power" is declared twice`
   expect refusal("event: E\nsafeguard: S\nsafeguard: s") == `3: the safeguard "s" is declared twice`
+}
+
+test "a service may have a line of its own, under the same rules for its name" {
+  expect parse("event: E\nservice: a\nservices: b, c\nSERVICE:  D  e").services
+    == services_named(["a", "b", "c", "D e"])
+  expect refusal("event: E\nservices: a, b\nservice: B") == `3: the service "B" is declared twice`
+  expect refusal("event: E\nservice: b\nservices: a, B") == `3: the service "B" is declared twice`
+  expect refusal("event: E\nservice: a, b") == "2: a service's name can't have a comma"
 }
 
 test "a soft hyphen doesn't make a second service, which would hide a flag" {
@@ -106,9 +114,10 @@ fn lines_of(plan: Plan, edit rng: Rng) -> List<Text> {
   var kinds: List<List<List<Text>>> = [
     [["event: {plan.event}"]],
     if plan.title is some(title) { [["title: {title}"]] } else { [] },
-    list_lines("services:", plan.services, edit rng).map(line => [line]),
+    list_lines("services:", plan.services.map(service => service.name), edit rng)
+      .map(line => [line]),
     plan.safeguards.map(safeguard => {
-      var needs = safeguard.relies_on.map(id => plan.services[id])
+      var needs = safeguard.relies_on.map(id => plan.services[id].name)
       if not needs.is_empty() and rng.chance(0.3) { needs.push(one_of(edit rng, needs)) }
       rng.shuffle(edit needs)
       ["safeguard: {safeguard.name}"] + list_lines("relies on:", needs, edit rng)
@@ -150,7 +159,7 @@ test "nothing is dropped from a long list" {
   ids = List.filled_by(300, id => Size(id))
   written = Plan {
     event: "Event",
-    services: ids.map(id => "service {id}"),
+    services: services_named(ids.map(id => "service {id}")),
     safeguards: ids.map(id => Safeguard {
       name: "guard {id}",
       relies_on: if id == 0 { ids } else { [id] },
@@ -221,7 +230,7 @@ test "a name means what it looks like, wherever it's used" (seed: u32) {
 
 test "no name can be declared that looks like another, or like nothing" (seed: u32) {
   var rng = random.new(seed)
-  keyword = one_of(edit rng, ["services:", "safeguard:"])
+  keyword = one_of(edit rng, ["services:", "service:", "safeguard:"])
   name = plan_from(seed).safeguards[0].name
   first = "event: E\n{keyword} {disguised(name, edit rng)}\n"
   expect refusal(first) == "accepted"

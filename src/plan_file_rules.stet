@@ -9,7 +9,7 @@ spec fn is_plan_of(entries: [Entry], plan: Plan) -> Bool {
     and are_paths_of(listed(entries, :consequence), plan.consequences, safeguard_names)
     and plan.safeguards.size == declarations.size
     and every id, safeguard in plan.safeguards {
-      is_safeguard_of(declarations[id], safeguard, plan.services)
+      is_safeguard_of(declarations[id], safeguard, plan.services.map(each => each.name))
     }
 }
 
@@ -63,7 +63,8 @@ spec fn has_key(name: Str, key: Str) -> Bool { key_of(name) returns _ and key_of
 spec fn is_same_name(a: Str, b: Str) -> Bool { key_of(a) returns _ and has_key(b, key_of(a)) }
 
 spec fn has_distinct_names(plan: Plan) -> Bool {
-  are_distinct(plan.services) and are_distinct(plan.safeguards.map(safeguard => safeguard.name))
+  are_distinct(plan.services.map(each => each.name))
+    and are_distinct(plan.safeguards.map(each => each.name))
 }
 
 spec fn are_distinct(names: [Text]) -> Bool {

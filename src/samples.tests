@@ -1,6 +1,6 @@
 // Generated paths and plans, and slow models, for the tests of several modules.
 import random { Rng }
-import ./plan { Plan, RiskPath, Safeguard, SafeguardId }
+import ./plan { Plan, RiskPath, Safeguard, SafeguardId, Service }
 
 // With so few safeguards, generated paths often share them, cross and repeat.
 pub type FewIds = Int where 0 <= it < 5
@@ -13,6 +13,8 @@ pub fn ids_of(row: Row) -> List<SafeguardId> { row.map(id => Size(id)) }
 pub fn paths_of(rows: [List<SafeguardId>]) -> List<RiskPath> {
   List.filled_by(rows.size, at => RiskPath { name: "{at}", safeguards: rows[at] })
 }
+
+pub fn services_named(names: [Text]) -> List<Service> { names.map(name => Service { name }) }
 
 // How many safeguards two paths can share while both keep their order, by trying every way.
 pub fn most_shared(a: [SafeguardId], b: [SafeguardId]) -> Int {
@@ -43,7 +45,9 @@ pub fn plan_from(seed: u32) -> Plan {
   if rng.chance(0.5) { plan.title = name_from(edit rng, "Title", 3 * max_words) }
 
   service_count = one_of(edit rng, [0, 1, 3, 10])
-  plan.services = List.filled_by(service_count, id => name_from(edit rng, "s{id}s", max_words / 2))
+  plan.services = List.filled_by(service_count, id => Service {
+    name: name_from(edit rng, "s{id}s", max_words / 2),
+  })
 
   // If safeguards rely on most services, even a long path is often flagged, and for several.
   need_chance = one_of(edit rng, [0.2, 0.6, 0.9])
