@@ -1,13 +1,24 @@
+import ./plan { Safeguard }
 import ./samples { services_named }
 
 const power = 0
 const internet = 1
 const phone = 2
 
+fn flag_among(path: RiskPath, safeguards: [Safeguard]) -> Flag? {
+  whole = Plan {
+    event: "Event",
+    services: services_named(["power", "internet", "phone"]),
+    safeguards,
+  }
+
+  flag_for(path, Losses(whole))
+}
+
 // Flags a path that has a safeguard for each list of services.
 fn flag_of(needs: [List<ServiceId>]) -> Flag? {
   path = RiskPath { name: "path", safeguards: List.filled_by(needs.size, id => id) }
-  flag_for(path, needs.map(relies_on => Safeguard { name: "safeguard", relies_on }))
+  flag_among(path, needs.map(relies_on => Safeguard { name: "safeguard", relies_on }))
 }
 
 test "a path with no safeguards is flagged" { expect flag_of([]) == :no_safeguards }
@@ -29,7 +40,7 @@ test "it isn't enough that every two safeguards share a service" {
 
 test "a safeguard on another path is no help" {
   safeguards = [Safeguard { name: "bar" }, Safeguard { name: "button", relies_on: [power] }]
-  expect flag_for(RiskPath { name: "jam", safeguards: [1] }, safeguards) == :all_rely_on([power])
+  expect flag_among(RiskPath { name: "jam", safeguards: [1] }, safeguards) == :all_rely_on([power])
 }
 
 test "a path counts under each service that would leave it unprotected, and is flagged once" {
@@ -44,6 +55,6 @@ test "a path counts under each service that would leave it unprotected, and is f
     consequences: [RiskPath { name: "both", safeguards: [0, 1] }],
   }
 
-  expect exposed_counts(counted) == [1, 2, 0]
-  expect flagged_count(counted) == 3
+  expect exposed_counts(Losses(counted)) == [1, 2, 0]
+  expect flagged_count(Losses(counted)) == 3
 }

@@ -2,6 +2,7 @@
 import markup
 import ./card { Card }
 import ./flags { exposed_counts }
+import ./losses { Losses }
 import ./palette
 import ./plan { Plan, SafeguardId, ServiceId, number_of }
 
@@ -11,8 +12,8 @@ const gap = 24
 pub data KeyPicture { height: Int, markup: Html }
 
 // Sets the entries in rows, centered in the given width.
-pub fn draw_key(plan: Plan, left: Int, top: Int, width: Int) -> KeyPicture {
-  entries = entries_for(plan)
+pub fn draw_key(losses: Losses, left: Int, top: Int, width: Int) -> KeyPicture {
+  entries = entries_for(losses)
   per_row = max(1, min(entries.size, (width + gap) / (entry_width + gap)))
   indent = (width + gap - per_row * (entry_width + gap)) / 2
 
@@ -29,20 +30,25 @@ pub fn draw_key(plan: Plan, left: Int, top: Int, width: Int) -> KeyPicture {
   KeyPicture { height, markup }
 }
 
-fn entries_for(plan: Plan) -> List<Card> {
-  exposed_paths = exposed_counts(plan)
+fn entries_for(losses: Losses) -> List<Card> {
+  plan = losses.plan
+  (disabled, exposed_paths) = (losses.disabled_safeguards(), exposed_counts(losses))
   used = Set.of(plan.paths().flat_map(path => path.safeguards))
-  var entries = List.filled_by(plan.services.size, id => service_entry(plan, id, exposed_paths[id]))
+  var entries = List.filled_by(
+    plan.services.size,
+    id => service_entry(plan, id, disabled[id], exposed_paths[id]),
+  )
   if used.size < plan.safeguards.size { entries.push(unused_entry(plan, used)) }
   entries
 }
 
-fn service_entry(plan: Plan, service: ServiceId, exposed_paths: Int) -> Card {
-  var numbers = List<Text>()
-  for id, safeguard in plan.safeguards {
-    if safeguard.relies_on.has(service) { numbers.push("{number_of(id)}") }
-  }
-
+fn service_entry(
+  plan: Plan,
+  service: ServiceId,
+  safeguards: [SafeguardId],
+  exposed_paths: Int,
+) -> Card {
+  numbers = safeguards.map(id => "{number_of(id)}")
   disabled = match numbers {
     [] => "nothing"
     [number] => "safeguard {number}"

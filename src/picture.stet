@@ -5,6 +5,7 @@ import ./flags { flagged_count }
 import ./geometry { Rect }
 import ./key { draw_key }
 import ./lettering
+import ./losses { Losses }
 import ./palette
 import ./plan { Plan }
 import ./wing_picture { draw_wing }
@@ -13,18 +14,19 @@ const margin = 44
 const gap = 16  // Between the bow tie and what's above and below it.
 
 pub fn draw(plan: Plan) -> Text {
+  losses = Losses(plan)
   event = event_card(plan.event)
   knot_radius = (event.width.pow(2) + event.height.pow(2)).isqrt() / 2 + 14
-  causes = draw_wing(plan, :causes, knot_radius)
-  consequences = draw_wing(plan, :consequences, knot_radius)
+  causes = draw_wing(losses, :causes, knot_radius)
+  consequences = draw_wing(losses, :consequences, knot_radius)
 
   left = causes.frame.outer_x()
   width = consequences.frame.outer_x() - left
   reach = max(causes.frame.outer_reach(), consequences.frame.outer_reach())
   half_height = max(reach, knot_radius) + gap
-  header = header_card(plan, width)
+  header = header_card(losses, width)
   top = -half_height - header.height
-  key = draw_key(plan, left, half_height, width)
+  key = draw_key(losses, left, half_height, width)
 
   content = Rect { left, top, width, height: half_height + key.height - top }
   document(plan.event, content, [
@@ -51,10 +53,11 @@ fn draw_knot(event: Card, radius: Int) -> Html {
   "<g class='event'>{circle}{event.draw_centered(0, 0)}</g>\n"
 }
 
-fn header_card(plan: Plan, width: Int) -> Card {
+fn header_card(losses: Losses, width: Int) -> Card {
+  plan = losses.plan
   var card = Card(width, :center)
   if plan.title is some(title) { card.add_text(title, :title, palette.ink) }
-  flagged = flagged_count(plan)
+  flagged = flagged_count(losses)
   card.add_text(
     "{flagged.with_commas()} of {plan.paths().size.with_noun("path", "paths")} flagged",
     :heading,

@@ -1,6 +1,8 @@
 // These tests read the SVG back, and judge it by what someone who looked at it would see.
 import ./plan { RiskPath, Safeguard }
-import ./samples { Rows, ids_of, paths_of, plan_from, services_named, shared_by_neighbors }
+import ./samples {
+  Rows, ids_of, paths_of, plan_from, services_named, shared_by_neighbors, would_disable,
+}
 import ./viewer { Figure, view }
 
 fn plan_of(causes: Rows, consequences: Rows) -> Plan {
@@ -139,7 +141,7 @@ fn squeezed(text: Str) -> Text { text.replace(" ", "") }
 fn fatal_losses(plan: Plan, path: RiskPath) -> List<Text> {
   var fatal = List<Text>()
   for lost, service in plan.services {
-    working = path.safeguards.count(id => not plan.safeguards[id].relies_on.has(lost))
+    working = path.safeguards.count(id => not would_disable(plan, lost, id))
     if working == 0 and path.safeguards.size > 0 { fatal.push(service.name) }
   }
 
@@ -162,7 +164,7 @@ fn key_words(plan: Plan) -> List<Text> {
   ids = List.filled_by(plan.safeguards.size, id => Size(id))
   var entries = List<Text>()
   for lost, service in plan.services {
-    numbers = ids.filter(id => plan.safeguards[id].relies_on.has(lost)).map(id => "{id + 1}")
+    numbers = ids.filter(id => would_disable(plan, lost, id)).map(id => "{id + 1}")
     disabled = match numbers.size {
       0 => "nothing"
       1 => "safeguard"

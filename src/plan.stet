@@ -1,4 +1,5 @@
 // What the manager lists: one event, the paths to and from it, and the safeguards along them.
+import graph
 
 pub type ServiceId = Size    // A position in Plan.services.
 pub type SafeguardId = Size  // A position in Plan.safeguards.
@@ -22,6 +23,15 @@ pub data Plan {
 }
 
 pub fn Plan.paths(self) -> List<RiskPath> { @causes + @consequences }
+
+// Puts each service after all that it relies on, or fails with a loop.
+pub fn supply_order(services: [Service]) -> List<ServiceId> {
+  needs = graph.Graph.of(services, (edges, service) => {
+    for id in service.relies_on { edges.add(id) }
+  })
+
+  needs.reverse_toposort().map(id => Size(id))
+}
 
 // The number on each of a safeguard's boxes.
 pub fn number_of(id: SafeguardId) -> Int { id + 1 }

@@ -3,7 +3,7 @@
 // Every safeguard and service has to be declared. Otherwise a misspelled one would count as a new,
 // independent thing, and could hide a flag.
 import unicode
-import ./plan { Plan, RiskPath, Safeguard, Service, ServiceId }
+import ./plan { Dependent, Plan, RiskPath, ServiceId, supply_order }
 
 part plan_file_rules
 
@@ -88,7 +88,10 @@ fn plan_of(entries: [Entry]) -> Plan {
   var services = Names { kind: "service" }
   service_entries = one_per_service(entries)
   for entry in service_entries { services.declare(entry.heading.value, entry.heading) }
-  plan.services = service_entries.map(entry => Service { name: entry.heading.value })
+  plan.services = service_entries.map(entry => entry.to_dependent(services))
+  _ = supply_order(plan.services) catch cycle {
+    fail loop_mistake(cycle.nodes, service_entries, services)
+  }
 
   var safeguards = Names { kind: "safeguard" }
   declarations = entries_of(entries, :safeguard)
@@ -96,11 +99,11 @@ fn plan_of(entries: [Entry]) -> Plan {
     invariant plan.safeguards.size == at
     invariant safeguards.declared == plan.safeguards.map(each => each.name)
     invariant every id, safeguard in plan.safeguards {
-      is_safeguard_of(declarations[id], safeguard, services.declared)
+      is_dependent_of(declarations[id], safeguard, services.declared)
     }
 
     safeguards.declare(entry.heading.value, entry.heading)
-    plan.safeguards.push(entry.to_safeguard(services))
+    plan.safeguards.push(entry.to_dependent(services))
   }
 
   plan.causes = entries_of(entries, :cause).map(entry => entry.to_path(safeguards))
@@ -150,8 +153,8 @@ fn group(lines: [Line]) -> List<Entry> {
     invariant entries.flat_map(entry => [entry.heading] + entry.details) == lines[..at]
 
     above = entries.last()?.heading.keyword
-    if line.keyword is :relies_on and above is not some(:safeguard) {
-      fail line.mistake("\"relies on:\" belongs below a \"safeguard:\" line")
+    if line.keyword is :relies_on and above is not some(:safeguard | :service) {
+      fail line.mistake("\"relies on:\" belongs below a \"safeguard:\" or \"service:\" line")
     }
 
     if line.keyword is :item and above is not some(:cause | :consequence) {
@@ -214,6 +217,17 @@ fn one_per_service(entries: [Entry]) -> List<Entry> {
   found
 }
 
+// In `ids`, each service relies on the next, and the last relies on the first.
+fn loop_mistake(ids: [u32], entries: [Entry], services: Names) -> Mistake {
+  start = ids.find_min_by(id => id) else panic("a loop has a service")
+  first = entries[ids[start]]
+  rest = ids[start + 1..] + ids[..start + 1]
+  line = first.details.first_where(detail => detail.ids(services).has(rest[0]))
+    else panic("a service in a loop names the next one")
+  chain = rest.map(id => "\"{services.declared[id]}\"").join(", which relies on ")
+  line.mistake("there's a loop: \"{first.heading.value}\" relies on {chain}")
+}
+
 fn only_value(entries: [Entry], keyword: Keyword) -> Text? {
   found = entries_of(entries, keyword)
   if found.size > 1 {
@@ -234,8 +248,13 @@ fn Line.names(self) -> List<Str> {
   names
 }
 
-fn Entry.to_safeguard(self, services: Names) -> Safeguard {
-  claim if succeeds { is_safeguard_of(self, result, services.declared) }
+// The services that the line names, once each and in order.
+fn Line.ids(self, services: Names) -> List<ServiceId> {
+  Set.of(@names().map(name => services.id_of(name, self))).keys().sorted()
+}
+
+fn Entry.to_dependent(self, services: Names) -> Dependent {
+  claim if succeeds { is_dependent_of(self, result, services.declared) }
 
   var relies_on = List<ServiceId>()
   for done, line in @details {
@@ -250,7 +269,7 @@ fn Entry.to_safeguard(self, services: Names) -> Safeguard {
     }
   }
 
-  Safeguard { name: @heading.value, relies_on: relies_on.sorted() }
+  Dependent { name: @heading.value, relies_on: relies_on.sorted() }
 }
 
 fn Entry.to_path(self, safeguards: Names) -> RiskPath {

@@ -1,4 +1,5 @@
 import random { Rng }
+import ./plan { Safeguard, Service }
 import ./samples { one_of, plan_from, services_named }
 
 const library: [u8] = embed "../examples/library.txt"
@@ -85,6 +86,42 @@ test "a soft hyphen doesn't make a second service, which would hide a flag" {
   expect refusal(text) == "2: the service \"pow\u{ad}er\" is declared twice"
 }
 
+test "a loop is refused at one of its lines, and only its own services are named" {
+  expect refusal("event: E\nservice: power\nrelies on: POWER")
+    == `3: there's a loop: "power" relies on "power"`
+  text = """
+    event: E
+    service: lights
+      relies on: pump
+    service: power
+      relies on: mains
+      relies on: generator
+    service: pump
+      relies on: power
+    service: generator
+      relies on: pump
+    services: mains
+    """
+  expect refusal(text)
+    == `6: there's a loop: "power" relies on "generator", which relies on "pump", `
+      + `which relies on "power"`
+}
+
+test "three services are refused just when they have a loop" {
+  needs = List.filled_by(3, _ => [0, 1, 2].filter(_ => each(false, true)))
+  var text = "event: E", settled = List<Int>()
+  for id, needed in needs {
+    text.add("\nservice: s{id}" + needed.map(other => "\nrelies on: s{other}").join(""))
+  }
+
+  // A service is settled once all that it needs are, which never happens in a loop.
+  for _ in 0..3 {
+    settled = [0, 1, 2].filter(id => needs[id].all(other => settled.has(other)))
+  }
+
+  expect refusal(text).contains(if settled.size == 3 { "accepted" } else { "there's a loop" })
+}
+
 test "a plan has one event, and at most one title" {
   expect refusal("") == `0: the plan needs an "event:" line`
   expect refusal("event: A\nevent: B") == "2: a plan has only one event"
@@ -97,7 +134,9 @@ test "a line that's malformed or out of place is refused" {
   expect refusal("event: E\nservices: a,, b") == "2: a name is missing beside a comma"
   expect refusal("- S") == `1: "-" belongs below a "cause:" or "consequence:" line`
   expect refusal("cause: C\n- S\nrelies on: power")
-    == `3: "relies on:" belongs below a "safeguard:" line`
+    == `3: "relies on:" belongs below a "safeguard:" or "service:" line`
+  expect refusal("service: a\nservices: b\nrelies on: a")
+    == `3: "relies on:" belongs below a "safeguard:" or "service:" line`
 }
 
 test "a damaged plan is refused, or has no dangling ids" (position: u16, new_byte: u8?) {
@@ -114,14 +153,8 @@ fn lines_of(plan: Plan, edit rng: Rng) -> List<Text> {
   var kinds: List<List<List<Text>>> = [
     [["event: {plan.event}"]],
     if plan.title is some(title) { [["title: {title}"]] } else { [] },
-    list_lines("services:", plan.services.map(service => service.name), edit rng)
-      .map(line => [line]),
-    plan.safeguards.map(safeguard => {
-      var needs = safeguard.relies_on.map(id => plan.services[id].name)
-      if not needs.is_empty() and rng.chance(0.3) { needs.push(one_of(edit rng, needs)) }
-      rng.shuffle(edit needs)
-      ["safeguard: {safeguard.name}"] + list_lines("relies on:", needs, edit rng)
-    }),
+    service_lines(plan, edit rng),
+    plan.safeguards.map(safeguard => dependent_lines(plan, "safeguard:", safeguard, edit rng)),
     plan.causes.map(path => path_lines(plan, "cause:", path)),
     plan.consequences.map(path => path_lines(plan, "consequence:", path)),
   ]
@@ -133,6 +166,31 @@ fn lines_of(plan: Plan, edit rng: Rng) -> List<Text> {
   }
 
   lines
+}
+
+fn service_lines(plan: Plan, edit rng: Rng) -> List<List<Text>> {
+  is_listed = rng.chance(0.7)
+  plan.services.chunks_by(relies_on_nothing).flat_map(run => {
+    if is_listed and relies_on_nothing(run[0]) {
+      list_lines("services:", run.map(service => service.name), edit rng).map(line => [line])
+    } else {
+      run.map(service => dependent_lines(plan, "service:", service, edit rng))
+    }
+  })
+}
+
+fn relies_on_nothing(service: Service) -> Bool { service == Service { name: service.name } }
+
+fn dependent_lines(plan: Plan, keyword: Str, dependent: Dependent, edit rng: Rng) -> List<Text> {
+  needs = jumbled_names(plan, dependent.relies_on, edit rng)
+  ["{keyword} {dependent.name}"] + list_lines("relies on:", needs, edit rng)
+}
+
+fn jumbled_names(plan: Plan, ids: [ServiceId], edit rng: Rng) -> List<Text> {
+  var names = ids.map(id => plan.services[id].name)
+  if not names.is_empty() and rng.chance(0.3) { names.push(one_of(edit rng, names)) }
+  rng.shuffle(edit names)
+  names
 }
 
 fn list_lines(keyword: Str, names: [Text], edit rng: Rng) -> List<Text> {

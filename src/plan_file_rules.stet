@@ -9,7 +9,7 @@ spec fn is_plan_of(entries: [Entry], plan: Plan) -> Bool {
     and are_paths_of(listed(entries, :consequence), plan.consequences, safeguard_names)
     and plan.safeguards.size == declarations.size
     and every id, safeguard in plan.safeguards {
-      is_safeguard_of(declarations[id], safeguard, plan.services.map(each => each.name))
+      is_dependent_of(declarations[id], safeguard, plan.services.map(each => each.name))
     }
 }
 
@@ -31,11 +31,11 @@ spec fn is_path_of(entry: Entry, path: RiskPath, safeguards: [Text]) -> Bool {
     }
 }
 
-// Whether the safeguard relies on all the services that its entry lists, and on no others.
-spec fn is_safeguard_of(entry: Entry, safeguard: Safeguard, services: [Text]) -> Bool {
-  safeguard.name == entry.heading.value
-    and has_all_listed(safeguard.relies_on, entry.details, services)
-    and are_all_listed(safeguard.relies_on, entry.details, services)
+// Whether it relies on all the services that its entry lists, and on no others.
+spec fn is_dependent_of(entry: Entry, dependent: Dependent, services: [Text]) -> Bool {
+  dependent.name == entry.heading.value
+    and has_all_listed(dependent.relies_on, entry.details, services)
+    and are_all_listed(dependent.relies_on, entry.details, services)
 }
 
 spec fn has_all_listed(ids: [ServiceId], lines: [Line], services: [Text]) -> Bool {
@@ -77,7 +77,7 @@ spec fn are_distinct(names: [Text]) -> Bool {
 spec fn is_well_formed(entry: Entry) -> Bool {
   entry.heading.keyword is not :relies_on | :item and every line in entry.details {
     match entry.heading.keyword {
-      :safeguard => line.keyword is :relies_on
+      :safeguard | :service => line.keyword is :relies_on
       :cause | :consequence => line.keyword is :item
       else => false
     }

@@ -1,6 +1,6 @@
 // Generated paths and plans, and slow models, for the tests of several modules.
 import random { Rng }
-import ./plan { Plan, RiskPath, Safeguard, SafeguardId, Service }
+import ./plan { Dependent, Plan, RiskPath, Safeguard, SafeguardId, Service }
 
 // With so few safeguards, generated paths often share them, cross and repeat.
 pub type FewIds = Int where 0 <= it < 5
@@ -36,6 +36,24 @@ pub fn shared_by_neighbors(paths: [RiskPath]) -> Int {
   total
 }
 
+// Which services are down in the end, by taking down whatever fails until nothing more does.
+pub fn down_after(plan: Plan, lost: Int) -> List<Bool> {
+  var is_down = List.filled_by(plan.services.size, id => id == lost)
+  loop {
+    next = List.filled_by(is_down.size, id => is_down[id] or has_failed(plan.services[id], is_down))
+    if next == is_down { return is_down }
+    is_down = next
+  }
+}
+
+fn has_failed(dependent: Dependent, is_down: [Bool]) -> Bool {
+  dependent.relies_on.any(id => is_down[id])
+}
+
+pub fn would_disable(plan: Plan, lost: Int, id: Int) -> Bool {
+  has_failed(plan.safeguards[id], down_after(plan, lost))
+}
+
 // A whole plan, which may have long names, long paths and more services than there are colors.
 // No two of its names are the same.
 pub fn plan_from(seed: u32) -> Plan {
@@ -48,6 +66,14 @@ pub fn plan_from(seed: u32) -> Plan {
   plan.services = List.filled_by(service_count, id => Service {
     name: name_from(edit rng, "s{id}s", max_words / 2),
   })
+
+  // A service only relies on those before it in a shuffled order, so there's no loop.
+  var order = List.filled_by(service_count, id => Size(id))
+  rng.shuffle(edit order)
+  chain_chance = one_of(edit rng, [0.0, 0.2, 0.5])
+  for at, id in order {
+    plan.services[id].relies_on = order[..at].filter(_ => rng.chance(chain_chance)).sorted()
+  }
 
   // If safeguards rely on most services, even a long path is often flagged, and for several.
   need_chance = one_of(edit rng, [0.2, 0.6, 0.9])

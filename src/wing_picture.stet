@@ -4,8 +4,9 @@ import ./card { Card }
 import ./flags { flag_for }
 import ./geometry { Frame, Rect, Side, Widths }
 import ./lettering { Style }
+import ./losses { Losses }
 import ./palette
-import ./plan { Plan, RiskPath, SafeguardId, number_of }
+import ./plan { RiskPath, SafeguardId, number_of }
 import ./wing { Wing }
 
 const padding = 10
@@ -14,7 +15,8 @@ const min_row_height = 52
 
 pub data WingPicture { frame: Frame, markup: Html }
 
-pub fn draw_wing(plan: Plan, side: Side, knot_radius: Int) -> WingPicture {
+pub fn draw_wing(losses: Losses, side: Side, knot_radius: Int) -> WingPicture {
+  plan = losses.plan
   (paths, caption, cloth, trim) = match side {
     :causes => (plan.causes, "Causes", palette.cause_cloth, palette.cause_trim)
     :consequences =>
@@ -22,69 +24,70 @@ pub fn draw_wing(plan: Plan, side: Side, knot_radius: Int) -> WingPicture {
   }
 
   wing = Wing(paths)
-  widths = widths_for(plan, wing)
-  row_heights = wing.rows.map(path => row_height(plan, path, widths))
+  widths = widths_for(losses, wing)
+  row_heights = wing.rows.map(path => row_height(losses, path, widths))
   frame = Frame(side, row_heights, wing.column_count(), knot_radius, widths)
 
   var markup = draw_cloth(frame, cloth)
   markup.add(draw_note(caption, :heading, frame, -frame.inner_reach() - padding, trim))
   if paths.is_empty() { markup.add(draw_note("None listed", :body, frame, 0, trim)) }
-  for row, path in wing.rows { markup.add(draw_path(plan, path, frame, row, trim)) }
+  for row, path in wing.rows { markup.add(draw_path(losses, path, frame, row, trim)) }
   for span in wing.spans {
-    markup.add(draw_box(plan, span.safeguard, frame.box(span), trim))
+    markup.add(draw_box(losses, span.safeguard, frame.box(span), trim))
   }
 
   WingPicture { frame, markup }
 }
 
 // Labels and boxes have their usual widths, unless an ordinary word needs more.
-fn widths_for(plan: Plan, wing: Wing) -> Widths {
+fn widths_for(losses: Losses, wing: Wing) -> Widths {
   var widths = Widths {}
   for path in wing.rows {
-    widths.label = label_card(plan, path, widths.label).needed_width + 2 * padding
+    widths.label = label_card(losses, path, widths.label).needed_width + 2 * padding
   }
 
   for span in wing.spans {
-    widths.box = box_card(plan, span.safeguard, widths.box).needed_width + 2 * padding
+    widths.box = box_card(losses, span.safeguard, widths.box).needed_width + 2 * padding
   }
 
   widths
 }
 
-fn row_height(plan: Plan, path: RiskPath, widths: Widths) -> Int {
+fn row_height(losses: Losses, path: RiskPath, widths: Widths) -> Int {
   // The row has room for all that's in its label, and in each of its boxes.
-  claim result >= label_card(plan, path, widths.label).height + 2 * padding
+  claim result >= label_card(losses, path, widths.label).height + 2 * padding
   claim every id in path.safeguards {
-    result >= band_height + box_card(plan, id, widths.box).height + 2 * padding
+    result >= band_height + box_card(losses, id, widths.box).height + 2 * padding
   }
 
-  var tallest = label_card(plan, path, widths.label).height
+  var tallest = label_card(losses, path, widths.label).height
   for id in path.safeguards {
-    tallest = max(tallest, band_height + box_card(plan, id, widths.box).height)
+    tallest = max(tallest, band_height + box_card(losses, id, widths.box).height)
   }
 
   max(tallest + 2 * padding, min_row_height)
 }
 
-fn label_card(plan: Plan, path: RiskPath, width: Int) -> Card {
+fn label_card(losses: Losses, path: RiskPath, width: Int) -> Card {
   var card = Card(width - 2 * padding)
   card.add_text(path.name, :name, palette.paper)
-  match flag_for(path, plan.safeguards) {
+  match flag_for(path, losses) {
     none => {}
     some(:no_safeguards) => card.add_text("No safeguards", :small, palette.paper)
     some(:all_rely_on(services)) => {
       card.add_text("Every safeguard relies on", :small, palette.paper)
-      card.add_tags(plan, services)
+      card.add_tags(losses.plan, services)
     }
   }
 
   card
 }
 
-fn box_card(plan: Plan, id: SafeguardId, width: Int) -> Card {
+fn box_card(losses: Losses, id: SafeguardId, width: Int) -> Card {
+  safeguard = losses.plan.safeguards[id]
   var card = Card(width - 2 * padding)
-  card.add_text(plan.safeguards[id].name, :body, palette.ink)
-  card.add_tags(plan, plan.safeguards[id].relies_on)
+  card.add_text(safeguard.name, :body, palette.ink)
+  card.add_tags(losses.plan, safeguard.relies_on)
   card
 }
 
@@ -108,12 +111,12 @@ fn draw_note(text: Str, style: Style, frame: Frame, y: Int, color: Str) -> Html 
 }
 
 // Draws the line from the label to the knot, and the label over it.
-fn draw_path(plan: Plan, path: RiskPath, frame: Frame, row: Int, trim: Str) -> Html {
+fn draw_path(losses: Losses, path: RiskPath, frame: Frame, row: Int, trim: Str) -> Html {
   label = frame.label(row)
   (x, y) = (label.center_x(), label.center_y())
   bend = frame.inner_x() / 2
   route = "M{x} {y}H{frame.inner_x()}C{bend} {y} {bend} 0 0 0"
-  is_flagged = flag_for(path, plan.safeguards) is not none
+  is_flagged = flag_for(path, losses) is not none
   (fill, stroke, thickness) = if is_flagged {
     (palette.alarm, palette.alarm, 4)
   } else {
@@ -123,7 +126,7 @@ fn draw_path(plan: Plan, path: RiskPath, frame: Frame, row: Int, trim: Str) -> H
   var parts: List<Html> = [
     "<path d='{route}' fill='none' stroke='{stroke}' stroke-width='{thickness}'/>",
     rounded(label, fill, fill),
-    label_card(plan, path, label.width).draw_centered(x, y),
+    label_card(losses, path, label.width).draw_centered(x, y),
   ]
   if is_flagged { parts.push(draw_flag(label.right(), label.top)) }
   "<g class='path'>{parts}</g>\n"
@@ -137,7 +140,7 @@ fn draw_flag(x: Int, y: Int) -> Html {
     """
 }
 
-fn draw_box(plan: Plan, id: SafeguardId, box: Rect, trim: Str) -> Html {
+fn draw_box(losses: Losses, id: SafeguardId, box: Rect, trim: Str) -> Html {
   band = Rect { ..box, height: band_height }
   var number = Card(box.width, :center)
   number.add_text("{number_of(id)}", :name, palette.paper)
@@ -145,7 +148,7 @@ fn draw_box(plan: Plan, id: SafeguardId, box: Rect, trim: Str) -> Html {
     rounded(box, palette.paper, trim),
     rounded(band, trim, trim),
     number.draw_centered(band.center_x(), band.center_y()),
-    box_card(plan, id, box.width).draw_centered(box.center_x(), box.center_y() + band_height / 2),
+    box_card(losses, id, box.width).draw_centered(box.center_x(), box.center_y() + band_height / 2),
   ]
   "<g class='safeguard'>{parts}</g>\n"
 }
