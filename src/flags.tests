@@ -1,4 +1,4 @@
-import ./plan { Safeguard }
+import ./plan { Safeguard, Service }
 import ./samples { services_named }
 
 const power = 0
@@ -57,4 +57,26 @@ test "a path counts under each service that would leave it unprotected, and is f
 
   expect exposed_counts(Losses(counted)) == [1, 2, 0]
   expect flagged_count(Losses(counted)) == 3
+}
+
+test "a backup saves a path, unless the same loss takes it down too" {
+  (switchboard, mains, generator, battery, inverter) = (0, 1, 2, 3, 4)
+  services = [
+    Service { name: "switchboard" },
+    Service { name: "mains", relies_on: [switchboard] },
+    Service { name: "generator", relies_on: [switchboard] },
+    Service { name: "battery" },
+    Service { name: "inverter", relies_on: [battery] },
+  ]
+
+  expect flag_with_backups(services, [[mains, generator]]) == :all_rely_on([switchboard])
+  expect flag_with_backups(services, [[mains, generator, battery]]) is none
+  expect flag_with_backups(services, [[mains, battery], [generator, inverter]]) is none
+  expect flag_with_backups(services, [[battery, inverter], [mains, generator]])
+    == :all_rely_on([switchboard, battery])
+}
+
+fn flag_with_backups(services: [Service], any_of: [List<ServiceId>]) -> Flag? {
+  whole = Plan { event: "Event", services, safeguards: [Safeguard { name: "fan", any_of }] }
+  flag_for(RiskPath { name: "path", safeguards: [0] }, Losses(whole))
 }

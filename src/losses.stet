@@ -6,13 +6,19 @@ spec fn is_down(services: [Service], lost: Int, id: Int, steps: Int) -> Bool {
   if id == lost { return true }
   if steps <= 0 or not 0 <= id < services.size { return false }
   any needed in services[id].relies_on { is_down(services, lost, needed, steps - 1) }
+    or any group in services[id].any_of {
+      every needed in group { is_down(services, lost, needed, steps - 1) }
+    }
 }
 
 // Whether a safeguard fails once the loss has spread for as many steps as there are services.
 pub spec fn is_disabled(plan: Plan, lost: ServiceId, id: SafeguardId) -> Bool {
-  id < plan.safeguards.size and any needed in plan.safeguards[id].relies_on {
-    is_down(plan.services, lost, needed, plan.services.size)
-  }
+  if id >= plan.safeguards.size { return false }
+  (safeguard, steps) = (plan.safeguards[id], plan.services.size)
+  any needed in safeguard.relies_on { is_down(plan.services, lost, needed, steps) }
+    or any group in safeguard.any_of {
+      every needed in group { is_down(plan.services, lost, needed, steps) }
+    }
 }
 
 pub type Losses {
@@ -59,6 +65,10 @@ fn follow_chains(services: [Service]) -> List<Set<ServiceId>> {
 fn fatal_to(dependent: Dependent, downed_by: [Set<ServiceId>]) -> Set<ServiceId> {
   var fatal = Set<ServiceId>()
   for id in dependent.relies_on { fatal.add_all(downed_by[id]) }
+  for group in dependent.any_of {
+    fatal.add_all(downed_by[group[0]].filter(lost => group.all(id => downed_by[id].has(lost))))
+  }
+
   fatal
 }
 

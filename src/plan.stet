@@ -5,7 +5,11 @@ pub type ServiceId = Size    // A position in Plan.services.
 pub type SafeguardId = Size  // A position in Plan.safeguards.
 
 // Something that may rely on services.
-pub data Dependent { name: Text, relies_on: List<ServiceId> = [] }
+pub data Dependent {
+  name: Text,
+  relies_on: List<ServiceId> = [],     // It fails when any of these is down,
+  any_of: List<List<ServiceId>> = [],  // or when all those in one of these groups are.
+}
 
 pub type Service = Dependent
 pub type Safeguard = Dependent
@@ -24,10 +28,10 @@ pub data Plan {
 
 pub fn Plan.paths(self) -> List<RiskPath> { @causes + @consequences }
 
-// Puts each service after all that it relies on, or fails with a loop.
+// Puts each service after all that it relies on, by either kind of line, or fails with a loop.
 pub fn supply_order(services: [Service]) -> List<ServiceId> {
   needs = graph.Graph.of(services, (edges, service) => {
-    for id in service.relies_on { edges.add(id) }
+    for id in service.relies_on + service.any_of.flat_map(group => group) { edges.add(id) }
   })
 
   needs.reverse_toposort().map(id => Size(id))

@@ -20,6 +20,7 @@ table Keyword | prefix: Str {
   service     | "service:"
   safeguard   | "safeguard:"
   relies_on   | "relies on:"
+  any_of      | "relies on any of:"
   cause       | "cause:"
   consequence | "consequence:"
   item        | "-"
@@ -153,15 +154,17 @@ fn group(lines: [Line]) -> List<Entry> {
     invariant entries.flat_map(entry => [entry.heading] + entry.details) == lines[..at]
 
     above = entries.last()?.heading.keyword
-    if line.keyword is :relies_on and above is not some(:safeguard | :service) {
-      fail line.mistake("\"relies on:\" belongs below a \"safeguard:\" or \"service:\" line")
+    if line.keyword is :relies_on | :any_of and above is not some(:safeguard | :service) {
+      fail line.mistake(
+        "\"{line.keyword.prefix}\" belongs below a \"safeguard:\" or \"service:\" line"
+      )
     }
 
     if line.keyword is :item and above is not some(:cause | :consequence) {
       fail line.mistake("\"-\" belongs below a \"cause:\" or \"consequence:\" line")
     }
 
-    if line.keyword is :relies_on | :item {
+    if line.keyword is :relies_on | :any_of | :item {
       entries[entries.size - 1].details.push(line)
     } else {
       entries.push(Entry { heading: line })
@@ -222,7 +225,7 @@ fn loop_mistake(ids: [u32], entries: [Entry], services: Names) -> Mistake {
   start = ids.find_min_by(id => id) else panic("a loop has a service")
   first = entries[ids[start]]
   rest = ids[start + 1..] + ids[..start + 1]
-  line = first.details.first_where(detail => detail.ids(services).has(rest[0]))
+  line = first.details.first_where(detail => services.ids_on([detail]).has(rest[0]))
     else panic("a service in a loop names the next one")
   chain = rest.map(id => "\"{services.declared[id]}\"").join(", which relies on ")
   line.mistake("there's a loop: \"{first.heading.value}\" relies on {chain}")
@@ -248,28 +251,45 @@ fn Line.names(self) -> List<Str> {
   names
 }
 
-// The services that the line names, once each and in order.
-fn Line.ids(self, services: Names) -> List<ServiceId> {
-  Set.of(@names().map(name => services.id_of(name, self))).keys().sorted()
+// The ids of all the names that the lines list, once each and in order.
+fn Names.ids_on(self, lines: [Line]) -> List<ServiceId> {
+  claim if succeeds { are_just_listed(result, lines, @declared) }
+
+  var ids = List<ServiceId>()
+  for done, line in lines {
+    invariant are_all_listed(ids, lines, @declared)
+
+    names = line.names()
+    for at, name in names {
+      invariant has_all_listed(ids, lines[..done], @declared)
+      invariant every earlier in names[..at] { has_named(ids, earlier, @declared) }
+
+      ids.push_unique(@id_of(name, line))
+    }
+  }
+
+  ids.sorted()
 }
 
 fn Entry.to_dependent(self, services: Names) -> Dependent {
   claim if succeeds { is_dependent_of(self, result, services.declared) }
 
-  var relies_on = List<ServiceId>()
-  for done, line in @details {
-    invariant are_all_listed(relies_on, @details, services.declared)
+  Dependent {
+    name: @heading.value,
+    relies_on: services.ids_on(@details.filter(line => line.keyword is :relies_on)),
+    any_of: @details.filter(line => line.keyword is :any_of).map(line => line.to_group(services)),
+  }
+}
 
-    names = line.names()
-    for at, name in names {
-      invariant has_all_listed(relies_on, @details[..done], services.declared)
-      invariant every earlier in names[..at] { has_named(relies_on, earlier, services.declared) }
+fn Line.to_group(self, services: Names) -> List<ServiceId> {
+  claim if succeeds { is_group_of(self, result, services.declared) }
 
-      relies_on.push_unique(services.id_of(name, line))
-    }
+  ids = services.ids_on([self])
+  if ids.size < 2 {
+    fail @mistake("\"{@keyword.prefix}\" needs at least two different services")
   }
 
-  Dependent { name: @heading.value, relies_on: relies_on.sorted() }
+  ids
 }
 
 fn Entry.to_path(self, safeguards: Names) -> RiskPath {

@@ -107,6 +107,34 @@ test "a loop is refused at one of its lines, and only its own services are named
       + `which relies on "power"`
 }
 
+test "a loop through a backup is refused, though the backup may never be needed" {
+  text = """
+    event: The ward goes dark
+    services: mains
+    service: power
+      relies on any of: mains, generator
+    service: generator
+      relies on: fuel pump
+    service: fuel pump
+      relies on: power
+    """
+  expect refusal(text).starts_with(`4: there's a loop: "power" relies on "generator", which`)
+  expect refusal("event: E\nservices: a\nservice: b\nrelies on any of: a, b")
+    == `4: there's a loop: "b" relies on "b"`
+}
+
+test "an \"any of\" line has two different, declared services, and something above it" {
+  start =
+    "event: E\nservices: mains, generator\n{each("safeguard", "service")}: S\nrelies on any of:"
+  expect refusal("{start} {each("mains", "mains, Mains", "mains, ma\u{ad}ins")}")
+    == `4: "relies on any of:" needs at least two different services`
+  expect refusal("{start} mains, generater") == `4: the service "generater" isn't declared`
+  expect refusal("{start} mains, Mains, generator") == "accepted"
+  expect refusal(start) == `4: nothing follows "relies on any of:"`
+  expect refusal("services: a, b\nrelies on any of: a, b")
+    == `2: "relies on any of:" belongs below a "safeguard:" or "service:" line`
+}
+
 test "three services are refused just when they have a loop" {
   needs = List.filled_by(3, _ => [0, 1, 2].filter(_ => each(false, true)))
   var text = "event: E", settled = List<Int>()
@@ -183,7 +211,14 @@ fn relies_on_nothing(service: Service) -> Bool { service == Service { name: serv
 
 fn dependent_lines(plan: Plan, keyword: Str, dependent: Dependent, edit rng: Rng) -> List<Text> {
   needs = jumbled_names(plan, dependent.relies_on, edit rng)
-  ["{keyword} {dependent.name}"] + list_lines("relies on:", needs, edit rng)
+  var details = list_lines("relies on:", needs, edit rng), at = 0
+  for ids in dependent.any_of {
+    at += rng.below(details.size - at + 1)
+    details.insert(at, "relies on any of: {jumbled_names(plan, ids, edit rng).join(", ")}")
+    at += 1
+  }
+
+  ["{keyword} {dependent.name}"] + details
 }
 
 fn jumbled_names(plan: Plan, ids: [ServiceId], edit rng: Rng) -> List<Text> {
@@ -238,7 +273,7 @@ test "a slip in any use of a name is refused at its line" (seed: u32) {
   var lines = lines_of(plan_from(seed), edit rng)
   uses = List
     .filled_by(lines.size, at => at)
-    .filter(at => lines[at].starts_with("-") or lines[at].starts_with("relies on:"))
+    .filter(at => lines[at].starts_with("-") or lines[at].starts_with("relies on"))
   at = rng.choice(uses) else return
 
   // One name gains a letter or loses its last one.
@@ -277,7 +312,7 @@ test "a name means what it looks like, wherever it's used" (seed: u32) {
   var rng = random.stream(seed, 1)
   var lines = lines_of(written, edit rng)
   for edit line in lines {
-    for keyword in ["- ", "relies on: "] {
+    for keyword in ["- ", "relies on: ", "relies on any of: "] {
       names = line.strip_prefix(keyword) else continue
       line = keyword + names.split(',').map(name => disguised(name, edit rng)).join(",")
     }

@@ -31,11 +31,22 @@ spec fn is_path_of(entry: Entry, path: RiskPath, safeguards: [Text]) -> Bool {
     }
 }
 
-// Whether it relies on all the services that its entry lists, and on no others.
+// Whether it relies on just what its entry lists, and has a group for each "any of" line.
 spec fn is_dependent_of(entry: Entry, dependent: Dependent, services: [Text]) -> Bool {
+  plain_lines = entry.details.filter(line => line.keyword is :relies_on)
+  group_lines = entry.details.filter(line => line.keyword is :any_of)
   dependent.name == entry.heading.value
-    and has_all_listed(dependent.relies_on, entry.details, services)
-    and are_all_listed(dependent.relies_on, entry.details, services)
+    and are_just_listed(dependent.relies_on, plain_lines, services)
+    and dependent.any_of.size == group_lines.size
+    and every at, ids in dependent.any_of { is_group_of(group_lines[at], ids, services) }
+}
+
+spec fn is_group_of(line: Line, ids: [ServiceId], services: [Text]) -> Bool {
+  ids.size >= 2 and are_just_listed(ids, [line], services)
+}
+
+spec fn are_just_listed(ids: [ServiceId], lines: [Line], services: [Text]) -> Bool {
+  has_all_listed(ids, lines, services) and are_all_listed(ids, lines, services)
 }
 
 spec fn has_all_listed(ids: [ServiceId], lines: [Line], services: [Text]) -> Bool {
@@ -75,9 +86,9 @@ spec fn are_distinct(names: [Text]) -> Bool {
 
 // Whether the entry begins with a heading, and has only the kind of line that belongs below it.
 spec fn is_well_formed(entry: Entry) -> Bool {
-  entry.heading.keyword is not :relies_on | :item and every line in entry.details {
+  entry.heading.keyword is not :relies_on | :any_of | :item and every line in entry.details {
     match entry.heading.keyword {
-      :safeguard | :service => line.keyword is :relies_on
+      :safeguard | :service => line.keyword is :relies_on | :any_of
       :cause | :consequence => line.keyword is :item
       else => false
     }

@@ -48,6 +48,7 @@ pub fn down_after(plan: Plan, lost: Int) -> List<Bool> {
 
 fn has_failed(dependent: Dependent, is_down: [Bool]) -> Bool {
   dependent.relies_on.any(id => is_down[id])
+    or dependent.any_of.any(group => group.all(id => is_down[id]))
 }
 
 pub fn would_disable(plan: Plan, lost: Int, id: Int) -> Bool {
@@ -71,24 +72,36 @@ pub fn plan_from(seed: u32) -> Plan {
   var order = List.filled_by(service_count, id => Size(id))
   rng.shuffle(edit order)
   chain_chance = one_of(edit rng, [0.0, 0.2, 0.5])
+  max_groups = one_of(edit rng, [0, 1, 3])
   for at, id in order {
     plan.services[id].relies_on = order[..at].filter(_ => rng.chance(chain_chance)).sorted()
+    plan.services[id].any_of = groups_from(edit rng, order[..at], max_groups)
   }
 
   // If safeguards rely on most services, even a long path is often flagged, and for several.
-  need_chance = one_of(edit rng, [0.2, 0.6, 0.9])
+  need_chance = one_of(edit rng, [0.0, 0.2, 0.6, 0.9])
   for id in 0..one_of(edit rng, [1, 4, 12]) {
     var safeguard = Safeguard { name: name_from(edit rng, "G{id}g", max_words) }
     for service in 0..plan.services.size {
       if rng.chance(need_chance) { safeguard.relies_on.push(service) }
     }
 
+    safeguard.any_of = groups_from(edit rng, order, max_groups)
     plan.safeguards.push(safeguard)
   }
 
   plan.causes = paths_from(edit rng, "Cause", plan.safeguards.size, max_words)
   plan.consequences = paths_from(edit rng, "Harm", plan.safeguards.size, max_words)
   plan
+}
+
+fn groups_from(edit rng: Rng, choices: [Size], max_groups: Int) -> List<List<Size>> {
+  if choices.size < 2 { return [] }
+  List.filled_by(rng.below(max_groups + 1), _ => {
+    var shuffled = copy choices
+    rng.shuffle(edit shuffled)
+    shuffled.first_items(one_of(edit rng, [2, 2, 4])).sorted()
+  })
 }
 
 fn paths_from(edit rng: Rng, kind: Str, safeguard_count: Int, max_words: Int) -> List<RiskPath> {
