@@ -33,25 +33,59 @@ pub fn Card.add_text(edit self, text: Str, style: Style, color: Str) {
   @height += lines.size * style.line_height()
 }
 
-// Adds a colored tag for each service, in as many rows as they need.
+// Adds a colored tag for each service.
 pub fn Card.add_tags(edit self, plan: Plan, services: [ServiceId]) {
+  @add_items(services.map(id => tag(plan, id)))
+}
+
+// Adds the services' tags, joined by "or", in a frame that sets them apart from any others.
+pub fn Card.add_group(edit self, plan: Plan, services: [ServiceId]) {
+  var inside = Card(@width - 2 * tag_gap)
+  inside.add_items(services.flat_map(id => [Item { text: "or", look: :word }, tag(plan, id)])[1..])
+  (top, height) = (@height + tag_gap, inside.height + tag_gap)
+  @parts.push("""
+    <rect class='group' x='0' y='{top}' width='{@width}' height='{height}' rx='5'
+      fill='{palette.paper}' stroke='{palette.line}'/>{inside.draw(tag_gap, top)}
+    """)
+  @height = top + height
+  @needed_width = max(@needed_width, inside.needed_width + 2 * tag_gap)
+}
+
+// A tag, or a word between two tags.
+data Item { text: Text, look: Look }
+
+type Look = word | tag(ServiceId)
+
+fn tag(plan: Plan, id: ServiceId) -> Item { Item { text: plan.services[id].name, look: :tag(id) } }
+
+// Sets the items side by side, in as many rows as they need.
+fn Card.add_items(edit self, items: [Item]) {
   var left = 0, top = @height + tag_gap
-  for service in services {
-    lines = @wrap(plan.services[service].name, :small, tag_padding)
-    width = (lines.map(line => Style.small.width_of(line)).max() else 0) + 2 * tag_padding
+  for item in items {
+    padding = if item.look is :word { 0 } else { tag_padding }
+    lines = @wrap(item.text, :small, padding)
+    width = (lines.map(line => Style.small.width_of(line)).max() else 0) + 2 * padding
     height = lines.size * Style.small.line_height() + 3
     if left + width > @width {
       left = 0
       top = @height + tag_gap
     }
 
-    name = paragraph(lines, left + width / 2, top + 1, :small, palette.ink)
-    @parts.push("""
-      <rect x='{left}' y='{top}' width='{width}' height='{height}' rx='9'
-        fill='{palette.of_service(service)}'/><g text-anchor='middle'>{name}</g>
-      """)
+    words = paragraph(lines, left + width / 2, top + 1, :small, palette.ink)
+    backdrop = item.look.draw(left, top, width, height)
+    @parts.push("{backdrop}<g text-anchor='middle'>{words}</g>")
     left += width + tag_gap
     @height = max(@height, top + height)
+  }
+}
+
+fn Look.draw(self, left: Int, top: Int, width: Int, height: Int) -> Html {
+  match self {
+    :word => ""
+    :tag(service) => """
+      <rect x='{left}' y='{top}' width='{width}' height='{height}' rx='9'
+        fill='{palette.of_service(service)}'/>
+      """
   }
 }
 

@@ -11,16 +11,24 @@ test "everything on a generated plan's picture can be read" (seed: u32) {
   expect_legible(plan_from(seed))
 }
 
-type Part = title | event | service | safeguard | path | unused_safeguard
+type Part = title | event | service | backup | safeguard | path | unused_safeguard
 
 // A plan in which one part has the given name.
 fn plan_naming(part: Part, name: Str) -> Plan {
   Plan {
     title: if part is :title { name } else { "Title" },
     event: if part is :event { name } else { "Event" },
-    services: services_named([if part is :service { name } else { "power" }, "phone"]),
+    services: services_named([
+      if part is :service { name } else { "power" },
+      "phone",
+      if part is :backup { name } else { "battery" },
+    ]),
     safeguards: [
-      Safeguard { name: if part is :safeguard { name } else { "Used" }, relies_on: [0, 1] },
+      Safeguard {
+        name: if part is :safeguard { name } else { "Used" },
+        relies_on: [0, 1],
+        any_of: [[1, 2]],
+      },
       Safeguard { name: if part is :unused_safeguard { name } else { "Unused" } },
     ],
     causes: [RiskPath { name: if part is :path { name } else { "Cause" }, safeguards: [0] }],
@@ -44,9 +52,9 @@ test "an ordinary word is whole wherever it's drawn" {
   named = plan_naming(part, each(word, "the {word} fails", "Cross-{word}", "{word}/gas"))
   expect_legible(named)
 
-  // A service is on its box, on the flag and in the key.
+  // A service is on its box, on the flag and in the key. A backup isn't on the flag.
   drawn = view(picture.draw(named)).figures.sum(figure => figure.words().count(word))
-  expect drawn == if part is :service { 3 } else { 1 }
+  expect drawn == if part is :service { 3 } else if part is :backup { 2 } else { 1 }
 }
 
 test "only the boxes or the labels that need it are widened, and only for an ordinary word" {
@@ -161,8 +169,15 @@ fn expect_contents_inside(figure: Figure) {
 
   expect contents.all(mark => room.surrounds(mark.area()))
 
-  tags = contents.filter(mark => mark.tag == "rect").map(tag => tag.area())
-  for at, tag in tags { expect not tags[..at].any(other => other.touches(tag)) }
+  // No tag touches another, and only a frame may have anything inside it.
+  shapes = contents.filter(mark => mark.tag == "rect")
+  areas = shapes.map(shape => shape.area())
+  for at, area in areas {
+    for other in 0..at {
+      if not areas[other].touches(area) { continue }
+      expect shapes[other].is_frame() and not shapes[at].is_frame() and areas[other].surrounds(area)
+    }
+  }
 }
 
 fn holds(shape: Mark, area: Area) -> Bool {

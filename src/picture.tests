@@ -103,6 +103,24 @@ test "a box has a tag, in the service's color, for each thing that it relies on"
     == [palette.of_service(0), palette.of_service(2)]
 }
 
+test "each \"any of\" line has a frame of its own, around just its tags" {
+  var drawn = Plan {
+    ..plan_of([[0]], []),
+    services: services_named(["staff", "mains", "generator", "battery", "fiber", "4G"]),
+  }
+
+  drawn.safeguards[0] = Safeguard { name: "A", relies_on: [0], any_of: [[1, 2, 3], [4, 5]] }
+  [box] = view(draw(drawn)).all("safeguard") else panic("there's one box")
+  groups = box.marks.filter(mark => mark.is_frame()).map(frame => Figure {
+    class: "group",
+    marks: box.marks.filter(mark => frame.area().surrounds(mark.area())),
+  })
+
+  expect groups.map(group => group.words()) == ["mains or generator or battery", "fiber or 4G"]
+  expect groups[1].all("rect").map(tag => tag.get("fill"))
+    == [palette.of_service(4), palette.of_service(5)]
+}
+
 test "the header counts the flags, and the key says what each lost service would do" {
   var drawn = Plan {
     ..plan_of([[0, 1], [0, 2], []], [[1], [3]]),
@@ -156,7 +174,13 @@ fn warning_for(plan: Plan, path: RiskPath) -> Text {
 
 fn box_words(plan: Plan, id: Int) -> Text {
   safeguard = plan.safeguards[id]
-  "{id + 1} {safeguard.name} {safeguard.relies_on.map(service => plan.services[service].name).join(" ")}"
+  tags = names_of(plan, safeguard.relies_on)
+    + safeguard.any_of.map(group => names_of(plan, group).join(" or "))
+  "{id + 1} {safeguard.name} {tags.join(" ")}"
+}
+
+fn names_of(plan: Plan, services: [Size]) -> List<Text> {
+  services.map(id => plan.services[id].name)
 }
 
 fn key_words(plan: Plan) -> List<Text> {

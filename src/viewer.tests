@@ -106,6 +106,9 @@ pub fn Figure.outline(self) -> Area { @all("rect")[0].area() }
 
 pub fn Figure.has_flag(self) -> Bool { @marks.any(mark => mark.get("class") == "flag") }
 
+// Whether it's the frame around a group of tags.
+pub fn Mark.is_frame(self) -> Bool { @attributes.get("class") == "group" }
+
 // The smallest area that holds the mark, apart from its stroke.
 pub fn Mark.area(self) -> Area {
   if @tag == "path" { return around(@route().map(point => point.area())) }
