@@ -38,6 +38,19 @@ pub fn Card.add_tags(edit self, plan: Plan, services: [ServiceId]) {
   @add_items(services.map(id => tag(plan, id)))
 }
 
+// Adds tags with a dashed edge, which still shows when the picture is printed in gray.
+pub fn Card.add_dashed_tags(edit self, plan: Plan, services: [ServiceId]) {
+  @add_items(services.map(id => Item {
+    ..tag(plan, id),
+    look: :dashed_tag(palette.of_service(id)),
+  }))
+}
+
+// Adds a dashed tag that stands for no service.
+pub fn Card.add_dashed_sample(edit self, text: Str) {
+  @add_items([Item { text, look: :dashed_tag(palette.paper) }])
+}
+
 // Adds the services' tags, joined by "or", in a frame that sets them apart from any others.
 pub fn Card.add_group(edit self, plan: Plan, services: [ServiceId]) {
   var inside = Card(@width - 2 * tag_gap)
@@ -54,9 +67,11 @@ pub fn Card.add_group(edit self, plan: Plan, services: [ServiceId]) {
 // A tag, or a word between two tags.
 data Item { text: Text, look: Look }
 
-type Look = word | tag(ServiceId)
+type Look = word | tag(color: Text) | dashed_tag(color: Text)
 
-fn tag(plan: Plan, id: ServiceId) -> Item { Item { text: plan.services[id].name, look: :tag(id) } }
+fn tag(plan: Plan, id: ServiceId) -> Item {
+  Item { text: plan.services[id].name, look: :tag(palette.of_service(id)) }
+}
 
 // Sets the items side by side, in as many rows as they need.
 fn Card.add_items(edit self, items: [Item]) {
@@ -80,13 +95,13 @@ fn Card.add_items(edit self, items: [Item]) {
 }
 
 fn Look.draw(self, left: Int, top: Int, width: Int, height: Int) -> Html {
-  match self {
-    :word => ""
-    :tag(service) => """
-      <rect x='{left}' y='{top}' width='{width}' height='{height}' rx='9'
-        fill='{palette.of_service(service)}'/>
-      """
-  }
+  :tag(color) | :dashed_tag(color) = self else return ""
+  shape: Html = """
+    <rect x='{left}' y='{top}' width='{width}' height='{height}' rx='9'
+      fill='{color}'/>
+    """
+  if self is :tag(_) { return shape }
+  "<g stroke='{palette.ink}' stroke-dasharray='4 2'>{shape}</g>"
 }
 
 fn Card.wrap(edit self, text: Str, style: Style, padding: Int = 0) -> List<Text> {

@@ -54,3 +54,20 @@ test "eight services have eight colors, which are the same on boxes, on flags an
   expect drawing.all("safeguard")[0].all("rect")[2..].map(tag => tag.get("fill")) == colors[1..]
   expect drawing.all("path")[0].all("rect")[1..].map(tag => tag.get("fill")) == colors[1..]
 }
+
+test "a dashed tag has its service's color, and an edge that shows even in gray" {
+  ids = List.filled_by(9, id => Size(id))
+  var services = services_named(ids.map(id => "service {id}"))
+  services[8].relies_on = ids[..8]
+  drawing = view(picture.draw(Plan {
+    event: "Event",
+    services,
+    safeguards: [Safeguard { name: "Guard", relies_on: [8] }],
+    causes: [RiskPath { name: "Cause", safeguards: [0] }],
+  }))
+
+  tags = drawing.all("safeguard")[0].marks.filter(mark => mark.is_dashed())
+  expect tags.map(tag => tag.get("fill"))
+    == drawing.all("key")[..8].map(entry => entry.marks[0].get("fill"))
+  expect tags.all(tag => contrast(tag.get("stroke"), tag.get("fill")) >= 4.5)
+}

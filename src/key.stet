@@ -38,6 +38,7 @@ fn entries_for(losses: Losses) -> List<Card> {
     plan.services.size,
     id => service_entry(plan, id, disabled[id], exposed_paths[id]),
   )
+  if used.any(id => not losses.disabling_indirectly(id).is_empty()) { entries.push(dashed_entry()) }
   if used.size < plan.safeguards.size { entries.push(unused_entry(plan, used)) }
   entries
 }
@@ -66,6 +67,17 @@ fn service_entry(
     )
   }
 
+  card
+}
+
+fn dashed_entry() -> Card {
+  var card = Card(entry_width)
+  card.add_dashed_sample("dashed tag")
+  card.add_text(
+    "The safeguard relies on this service indirectly: losing it disables the safeguard too",
+    :body,
+    palette.ink,
+  )
   card
 }
 

@@ -43,6 +43,12 @@ pub fn Losses.disabling(self, id: SafeguardId) -> List<ServiceId> {
   @disabled_by[id].keys().sorted()
 }
 
+// Those of them that aren't on its "relies on:" lines.
+pub fn Losses.disabling_indirectly(self, id: SafeguardId) -> List<ServiceId> {
+  listed = Set.of(@plan.safeguards[id].relies_on)
+  @disabling(id).filter(lost => not listed.has(lost))
+}
+
 // For each service, the safeguards that its loss would disable, in order.
 pub fn Losses.disabled_safeguards(self) -> List<List<SafeguardId>> {
   by_loss(@disabled_by, @plan.services.size)

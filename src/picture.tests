@@ -121,6 +121,40 @@ test "each \"any of\" line has a frame of its own, around just its tags" {
     == [palette.of_service(4), palette.of_service(5)]
 }
 
+// What the figure's dashed tags say.
+fn dashed_tags(figure: Figure) -> List<Text> {
+  figure.marks.filter(mark => mark.is_dashed()).map(tag => {
+    figure.all("text")
+      .filter(text => tag.area().surrounds(text.area()))
+      .map(text => text.text)
+      .join("")
+  })
+}
+
+test "a box's dashed tags are just its indirect losses, and the key explains them if it has any" (
+  seed: u32,
+) {
+  drawn = plan_from(seed)
+  drawing = view(draw(drawn))
+  boxes = drawing.all("safeguard")
+  for box in boxes {
+    number = box.all("text")[0].text.to_int() else panic("a box starts with its number")
+    expect dashed_tags(box).map(tag => squeezed(tag))
+      == names_of(drawn, indirect_losses(drawn, number - 1)).map(name => squeezed(name))
+  }
+
+  expect drawing.all("key").any(entry => dashed_tags(entry) == ["dashed tag"])
+    == boxes.any(box => dashed_tags(box).size > 0)
+}
+
+test "a service that its own backup needs is in its group, and has a dashed tag too" {
+  var drawn = Plan { ..plan_of([[0]], []), services: services_named(["mains", "charger"]) }
+  drawn.services[1].relies_on = [0]
+  drawn.safeguards[0].any_of = [[0, 1]]
+  [box] = view(draw(drawn)).all("safeguard") else panic("there's one box")
+  expect box.words() == "1 A mains or charger mains" and dashed_tags(box) == ["mains"]
+}
+
 test "the header counts the flags, and the key says what each lost service would do" {
   var drawn = Plan {
     ..plan_of([[0, 1], [0, 2], []], [[1], [3]]),
@@ -176,8 +210,18 @@ fn box_words(plan: Plan, id: Int) -> Text {
   safeguard = plan.safeguards[id]
   tags = names_of(plan, safeguard.relies_on)
     + safeguard.any_of.map(group => names_of(plan, group).join(" or "))
+    + names_of(plan, indirect_losses(plan, id))
   "{id + 1} {safeguard.name} {tags.join(" ")}"
 }
+
+fn indirect_losses(plan: Plan, id: Int) -> List<Size> {
+  List
+    .filled_by(plan.services.size, lost => Size(lost))
+    .filter(lost => would_disable(plan, lost, id) and not plan.safeguards[id].relies_on.has(lost))
+}
+
+const about_dashes =
+  "dashed tag The safeguard relies on this service indirectly: losing it disables the safeguard too"
 
 fn names_of(plan: Plan, services: [Size]) -> List<Text> {
   services.map(id => plan.services[id].name)
@@ -202,6 +246,10 @@ fn key_words(plan: Plan) -> List<Text> {
     }
 
     entries.push("{service.name} Losing it disables {disabled} {numbers.join(", ")} {harm}")
+  }
+
+  if paths.any(path => path.safeguards.any(id => indirect_losses(plan, id).size > 0)) {
+    entries.push(about_dashes)
   }
 
   unused = ids

@@ -16,7 +16,7 @@ pub data Area { left: Int, top: Int, right: Int, bottom: Int }
 const known_attributes: List<Text> = [
   "xmlns", "viewBox", "class", "transform", "x", "y", "width", "height", "rx", "r", "d", "fill",
   "stroke", "stroke-width", "stroke-linejoin", "font-family", "font-size", "font-weight",
-  "text-anchor",
+  "text-anchor", "stroke-dasharray",
 ]
 
 pub fn view(svg: Str) -> Drawing {
@@ -108,6 +108,8 @@ pub fn Figure.has_flag(self) -> Bool { @marks.any(mark => mark.get("class") == "
 
 // Whether it's the frame around a group of tags.
 pub fn Mark.is_frame(self) -> Bool { @attributes.get("class") == "group" }
+
+pub fn Mark.is_dashed(self) -> Bool { @attributes.has("stroke-dasharray") }
 
 // The smallest area that holds the mark, apart from its stroke.
 pub fn Mark.area(self) -> Area {

@@ -89,6 +89,7 @@ fn box_card(losses: Losses, id: SafeguardId, width: Int) -> Card {
   card.add_text(safeguard.name, :body, palette.ink)
   card.add_tags(losses.plan, safeguard.relies_on)
   for group in safeguard.any_of { card.add_group(losses.plan, group) }
+  card.add_dashed_tags(losses.plan, losses.disabling_indirectly(id))
   card
 }
 
