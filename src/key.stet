@@ -32,11 +32,12 @@ pub fn draw_key(losses: Losses, left: Int, top: Int, width: Int) -> KeyPicture {
 
 fn entries_for(losses: Losses) -> List<Card> {
   plan = losses.plan
-  (disabled, exposed_paths) = (losses.disabled_safeguards(), exposed_counts(losses))
+  (downed, disabled) = (losses.downed_services(), losses.disabled_safeguards())
+  exposed_paths = exposed_counts(losses)
   used = Set.of(plan.paths().flat_map(path => path.safeguards))
   var entries = List.filled_by(
     plan.services.size,
-    id => service_entry(plan, id, disabled[id], exposed_paths[id]),
+    id => service_entry(plan, id, downed[id], disabled[id], exposed_paths[id]),
   )
   if used.any(id => not losses.disabling_indirectly(id).is_empty()) { entries.push(dashed_entry()) }
   if used.size < plan.safeguards.size { entries.push(unused_entry(plan, used)) }
@@ -46,6 +47,7 @@ fn entries_for(losses: Losses) -> List<Card> {
 fn service_entry(
   plan: Plan,
   service: ServiceId,
+  downed: [ServiceId],
   safeguards: [SafeguardId],
   exposed_paths: Int,
 ) -> Card {
@@ -58,7 +60,14 @@ fn service_entry(
 
   var card = Card(entry_width)
   card.add_tags(plan, [service])
-  card.add_text("Losing it disables {disabled}", :body, palette.ink)
+  if downed.is_empty() {
+    card.add_text("Losing it disables {disabled}", :body, palette.ink)
+  } else {
+    names = downed.map(id => plan.services[id].name).join(", ")
+    card.add_text("Losing it takes down {names}", :body, palette.ink)
+    card.add_text("and disables {disabled}", :body, palette.ink)
+  }
+
   if exposed_paths > 0 {
     card.add_text(
       "and leaves {exposed_paths.with_noun("path", "paths")} unprotected",

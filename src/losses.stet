@@ -49,6 +49,12 @@ pub fn Losses.disabling_indirectly(self, id: SafeguardId) -> List<ServiceId> {
   @disabling(id).filter(lost => not listed.has(lost))
 }
 
+// For each service, the others that its loss would take down, in order.
+pub fn Losses.downed_services(self) -> List<List<ServiceId>> {
+  downed = by_loss(@downed_by, @plan.services.size)
+  List.filled_by(downed.size, lost => downed[lost].filter(id => id != lost))
+}
+
 // For each service, the safeguards that its loss would disable, in order.
 pub fn Losses.disabled_safeguards(self) -> List<List<SafeguardId>> {
   by_loss(@disabled_by, @plan.services.size)

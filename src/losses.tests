@@ -1,10 +1,11 @@
-import ./samples { plan_from, would_disable }
+import ./samples { others_down, plan_from, would_disable }
 
 test "each loss does what a plain model says, and every list is in order" (seed: u32) {
   sample = plan_from(seed)
   losses = Losses(sample)
   services = List.filled_by(sample.services.size, id => Size(id))
   safeguards = List.filled_by(sample.safeguards.size, id => Size(id))
+  expect losses.downed_services() == services.map(lost => others_down(sample, lost))
   expect losses.disabled_safeguards()
     == services.map(lost => safeguards.filter(id => would_disable(sample, lost, id)))
   for id in safeguards {

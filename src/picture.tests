@@ -1,7 +1,8 @@
 // These tests read the SVG back, and judge it by what someone who looked at it would see.
 import ./plan { RiskPath, Safeguard }
 import ./samples {
-  Rows, ids_of, paths_of, plan_from, services_named, shared_by_neighbors, would_disable,
+  Rows, ids_of, others_down, paths_of, plan_from, services_named, shared_by_neighbors,
+  would_disable,
 }
 import ./viewer { Figure, view }
 
@@ -245,7 +246,11 @@ fn key_words(plan: Plan) -> List<Text> {
       count => "and leaves {count} paths unprotected"
     }
 
-    entries.push("{service.name} Losing it disables {disabled} {numbers.join(", ")} {harm}")
+    others = names_of(plan, others_down(plan, lost)).join(", ")
+    spread = if others.is_empty() { "" } else { "takes down {others} and" }
+    entries.push(
+      "{service.name} Losing it {spread} disables {disabled} {numbers.join(", ")} {harm}"
+    )
   }
 
   if paths.any(path => path.safeguards.any(id => indirect_losses(plan, id).size > 0)) {

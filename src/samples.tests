@@ -37,7 +37,7 @@ pub fn shared_by_neighbors(paths: [RiskPath]) -> Int {
 }
 
 // Which services are down in the end, by taking down whatever fails until nothing more does.
-pub fn down_after(plan: Plan, lost: Int) -> List<Bool> {
+fn down_after(plan: Plan, lost: Int) -> List<Bool> {
   var is_down = List.filled_by(plan.services.size, id => id == lost)
   loop {
     next = List.filled_by(is_down.size, id => is_down[id] or has_failed(plan.services[id], is_down))
@@ -49,6 +49,11 @@ pub fn down_after(plan: Plan, lost: Int) -> List<Bool> {
 fn has_failed(dependent: Dependent, is_down: [Bool]) -> Bool {
   dependent.relies_on.any(id => is_down[id])
     or dependent.any_of.any(group => group.all(id => is_down[id]))
+}
+
+pub fn others_down(plan: Plan, lost: Int) -> List<Size> {
+  is_down = down_after(plan, lost)
+  List.filled_by(is_down.size, id => Size(id)).filter(id => is_down[id] and id != lost)
 }
 
 pub fn would_disable(plan: Plan, lost: Int, id: Int) -> Bool {
