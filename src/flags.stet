@@ -43,6 +43,12 @@ pub fn flagged_count(losses: Losses) -> Int {
   losses.plan.paths().count(path => flag_for(path, losses) is not none)
 }
 
+// The count as the picture and the report both give it.
+pub fn summary(losses: Losses) -> Text {
+  paths = losses.plan.paths().size.with_noun("path", "paths")
+  "{flagged_count(losses).with_commas()} of {paths} flagged"
+}
+
 spec fn is_weak(path: RiskPath, plan: Plan) -> Bool {
   path.safeguards.size == 0 or any lost: ServiceId { all_rely_on(path, plan, lost) }
 }

@@ -1,15 +1,18 @@
-// bowtie [PLAN] [--out FILE]
+// bowtie [PLAN] [--report] [--out FILE]
 import cli
 import io
 import system
 import ./picture
 import ./plan { Plan }
 import ./plan_file { Mistake }
+import ./report
 
 // Draws a bow tie risk diagram as SVG. A plan has lines like these:
 //
 //   event: A visitor can't get out
-//   services: power, internet
+//   services: mains, generator, internet
+//   service: power
+//     relies on any of: mains, generator
 //   safeguard: Remote door release
 //     relies on: power, internet
 //   cause: The door lock jams
@@ -17,7 +20,8 @@ import ./plan_file { Mistake }
 //   consequence: Shut in overnight
 data Options {
   plan: cli.FileOrDash?,  // the plan to draw, or else standard input
-  out: cli.FileOrDash?,   // save the picture here instead of printing it
+  report: Bool,           // give text for the minutes in place of the picture
+  out: cli.FileOrDash?,   // save the result here instead of printing it
 }
 
 Options is cli.Cli { plan as "PLAN", out as "-o --out FILE" }
@@ -35,25 +39,26 @@ fn file_holds(path: Path, bytes: [u8]) -> Bool {
   stat.kind is :file and stat.size == bytes.size and io.read(path) == bytes
 }
 
-fn run(source: Path?, out: Path?) {
+fn run(source: Path?, out: Path?, is_report: Bool) {
   if source is some(from) and out is some(to) and io.is_same_file(from, to) { fail OutputIsPlan {} }
   bytes = io.reader_or_stdin(source).read_all()
-  svg = picture.draw(parse_plan(bytes))
+  parsed = parse_plan(bytes)
+  output = if is_report { report.write(parsed) } else { picture.draw(parsed) }
   if source is none and out is some(to) and file_holds(to, bytes) { fail OutputIsPlan {} }
-  io.save_or_print(out, add => add(svg))
+  io.save_or_print(out, add => add(output))
 }
 
-fn report(exit_code: u8, message: Str) -> u8 {
+fn complain(exit_code: u8, message: Str) -> u8 {
   io.report(exit_code, "bowtie: {system.unquoted_line(message)}")
 }
 
 fn main() -> u8 {
   options = cli.read<Options>("bowtie") catch e { return cli.report(e) }
-  run(options.plan?.path(), options.out?.path()) catch failure {
+  run(options.plan?.path(), options.out?.path(), options.report) catch failure {
     return match failure {
-      Mistake(mistake) => report(1, mistake.describe())
-      OutputIsPlan(_) => report(2, "--out would overwrite the plan")
-      io.Error(error) => report(2, "{error}")
+      Mistake(mistake) => complain(1, mistake.describe())
+      OutputIsPlan(_) => complain(2, "--out would overwrite the plan")
+      io.Error(error) => complain(2, "{error}")
     }
   }
 

@@ -1,7 +1,7 @@
 // Puts the whole picture together as an SVG document.
 import markup
 import ./card { Card }
-import ./flags { flagged_count }
+import ./flags { flagged_count, summary }
 import ./geometry { Rect }
 import ./key { draw_key }
 import ./lettering
@@ -54,15 +54,10 @@ fn draw_knot(event: Card, radius: Int) -> Html {
 }
 
 fn header_card(losses: Losses, width: Int) -> Card {
-  plan = losses.plan
   var card = Card(width, :center)
-  if plan.title is some(title) { card.add_text(title, :title, palette.ink) }
-  flagged = flagged_count(losses)
-  card.add_text(
-    "{flagged.with_commas()} of {plan.paths().size.with_noun("path", "paths")} flagged",
-    :heading,
-    if flagged > 0 { palette.alarm } else { palette.faint_ink },
-  )
+  if losses.plan.title is some(title) { card.add_text(title, :title, palette.ink) }
+  color = if flagged_count(losses) > 0 { palette.alarm } else { palette.faint_ink }
+  card.add_text(summary(losses), :heading, color)
   card
 }
 
