@@ -5,6 +5,7 @@ import server/scenarios {
 import ./viewer { view }
 
 const library: [u8] = embed "../examples/library.txt"
+const plant: [u8] = embed "../examples/plant.txt"
 const sound = "event: Shut in\nsafeguard: Crash bar\ncause: Jam\n- Crash bar\n"
 const misspelled = "event: Shut in\nsafeguard: Crash bar\ncause: Jam\n- Crash bat\n"
 
@@ -45,6 +46,14 @@ test "the library's plan has three flags" with scenarios {
       "Shut in overnight Every safeguard relies on phone line",
       "The toilet door sticks No safeguards",
     ]
+  })
+}
+
+test "the plant's plan has one flag, for a service that no safeguard lists" with scenarios {
+  with_tool(() => {
+    write_file("plant", plant)
+    expect flagged_in(run_command("plant").stdout)
+      == ["Ammonia leaks Every safeguard relies on switchboard"]
   })
 }
 
