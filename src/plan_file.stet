@@ -75,24 +75,24 @@ pub fn parse(text: Str) -> Plan {
   // One service can't pass for two that fail separately, and one safeguard can't get two numbers.
   claim if succeeds { has_distinct_names(result) }
 
+  // No service relies on itself, directly or through others.
+  claim if succeeds { supply_order(result.services) returns _ }
+
   plan_of(group(read_lines(split_lines(text))))
 }
 
 fn plan_of(entries: [Entry]) -> Plan {
   claim if succeeds { is_plan_of(entries, result) }
   claim if succeeds { has_distinct_names(result) }
+  claim if succeeds { supply_order(result.services) returns _ }
 
   event = only_value(entries, :event)
     else fail Mistake { line_number: none, message: "the plan needs an \"event:\" line" }
   var plan = Plan { title: only_value(entries, :title), event }
 
-  var services = Names { kind: "service" }
   service_entries = one_per_service(entries)
-  for entry in service_entries { services.declare(entry.heading.value, entry.heading) }
-  plan.services = service_entries.map(entry => entry.to_dependent(services))
-  _ = supply_order(plan.services) catch cycle {
-    fail loop_mistake(cycle.nodes, service_entries, services)
-  }
+  services = declare_services(service_entries)
+  plan.services = read_services(service_entries, services)
 
   var safeguards = Names { kind: "safeguard" }
   declarations = entries_of(entries, :safeguard)
@@ -105,6 +105,10 @@ fn plan_of(entries: [Entry]) -> Plan {
 
     safeguards.declare(entry.heading.value, entry.heading)
     plan.safeguards.push(entry.to_dependent(services))
+  }
+
+  prove every id, safeguard in plan.safeguards {
+    is_dependent_of(declarations[id], safeguard, plan.services.map(each => each.name))
   }
 
   plan.causes = entries_of(entries, :cause).map(entry => entry.to_path(safeguards))
@@ -204,6 +208,16 @@ fn entries_of(entries: [Entry], keyword: Keyword) -> List<Entry> {
 
 // The "service:" entries, and one like them for each name on a "services:" line, in order.
 fn one_per_service(entries: [Entry]) -> List<Entry> {
+  // A service keeps the lines below it, and gets no others.
+  claim if succeeds {
+    every entry in entries {
+      if entry.heading.keyword is :service { result.has(entry) }
+    }
+      and every entry in result {
+        entry.details.is_empty() or (entry.heading.keyword is :service and entries.has(entry))
+      }
+  }
+
   var found = List<Entry>()
   for entry in entries {
     line = entry.heading
@@ -218,6 +232,31 @@ fn one_per_service(entries: [Entry]) -> List<Entry> {
   }
 
   found
+}
+
+fn declare_services(entries: [Entry]) -> Names {
+  claim if succeeds { result.declared == entries.map(entry => entry.heading.value) }
+
+  var names = Names { kind: "service" }
+  for at, entry in entries {
+    invariant names.declared == entries[..at].map(earlier => earlier.heading.value)
+
+    names.declare(entry.heading.value, entry.heading)
+  }
+
+  names
+}
+
+fn read_services(entries: [Entry], names: Names) -> List<Dependent> {
+  proved require names.declared == entries.map(entry => entry.heading.value)
+  claim if succeeds { result.map(each => each.name) == names.declared }
+  claim if succeeds { are_services_of(entries, result) }
+  claim if succeeds { supply_order(result) returns _ }
+
+  services = entries.map(entry => entry.to_dependent(names))
+  prove services.map(each => each.name) == names.declared
+  _ = supply_order(services) catch cycle { fail loop_mistake(cycle.nodes, entries, names) }
+  services
 }
 
 // In `ids`, each service relies on the next, and the last relies on the first.

@@ -1,12 +1,15 @@
 // What it means for a plan to have been read faithfully. Only claims use these.
 part of plan_file
 
-// Whether the plan has just the paths and safeguards that the entries list, in that order.
+// Whether the plan has just the paths, services and safeguards that the entries list, in that
+// order.
 spec fn is_plan_of(entries: [Entry], plan: Plan) -> Bool {
   safeguard_names = plan.safeguards.map(safeguard => safeguard.name)
   declarations = listed(entries, :safeguard)
   are_paths_of(listed(entries, :cause), plan.causes, safeguard_names)
     and are_paths_of(listed(entries, :consequence), plan.consequences, safeguard_names)
+    and one_per_service(entries) returns service_entries
+    and are_services_of(service_entries, plan.services)
     and plan.safeguards.size == declarations.size
     and every id, safeguard in plan.safeguards {
       is_dependent_of(declarations[id], safeguard, plan.services.map(each => each.name))
@@ -15,6 +18,12 @@ spec fn is_plan_of(entries: [Entry], plan: Plan) -> Bool {
 
 spec fn listed(entries: [Entry], keyword: Keyword) -> [Entry] {
   entries.filter(entry => entry.heading.keyword == keyword)
+}
+
+spec fn are_services_of(entries: [Entry], services: [Dependent]) -> Bool {
+  services.size == entries.size and every id, service in services {
+    is_dependent_of(entries[id], service, services.map(each => each.name))
+  }
 }
 
 spec fn are_paths_of(entries: [Entry], paths: [RiskPath], safeguards: [Text]) -> Bool {
@@ -46,6 +55,8 @@ spec fn is_group_of(line: Line, ids: [ServiceId], services: [Text]) -> Bool {
 }
 
 spec fn are_just_listed(ids: [ServiceId], lines: [Line], services: [Text]) -> Bool {
+  opaque
+
   has_all_listed(ids, lines, services) and are_all_listed(ids, lines, services)
 }
 
