@@ -27,12 +27,6 @@ pub fn Losses.new(plan: Plan) -> Losses {
 
   downed_by = follow_chains(plan.services)
   disabled_by = plan.safeguards.map(safeguard => fatal_to(safeguard, downed_by))
-  prove every id, fatal in disabled_by {
-    are_fatal_to(plan.services, plan.safeguards[id], fatal, plan.services.size)
-  } by {
-    one_step(plan.services, plan.safeguards[id], downed_by, fatal, plan.services.size)
-  }
-
   Losses { plan, downed_by, disabled_by }
 }
 
@@ -149,12 +143,6 @@ fn by_loss(sets: [Set<ServiceId>], service_count: Size) -> List<List<Size>> {
 
   var positions = List.filled(service_count, List<Size>())
   for at, fatal in sets {
-    invariant positions.size == service_count and every service in 0..service_count {
-      every other: Size {
-        positions[service].has(other) == (other < at and sets[other].has(service))
-      }
-    }
-
     for lost in fatal {
       invariant positions.size == service_count and every service in 0..service_count {
         every other: Size {

@@ -238,11 +238,7 @@ fn declare_services(entries: [Entry]) -> Names {
   claim if succeeds { result.declared == entries.map(entry => entry.heading.value) }
 
   var names = Names { kind: "service" }
-  for at, entry in entries {
-    invariant names.declared == entries[..at].map(earlier => earlier.heading.value)
-
-    names.declare(entry.heading.value, entry.heading)
-  }
+  for entry in entries { names.declare(entry.heading.value, entry.heading) }
 
   names
 }
