@@ -40,7 +40,13 @@ pub fn flagged_count(losses: Losses) -> Int {
   claim result
     == (losses.plan.causes + losses.plan.consequences).count(path => is_weak(path, losses.plan))
 
-  losses.plan.paths().count(path => flag_for(path, losses) is not none)
+  losses.plan.paths().count(path => is_flagged(path, losses))
+}
+
+fn is_flagged(path: RiskPath, losses: Losses) -> Bool {
+  claim result == is_weak(path, losses.plan)
+
+  flag_for(path, losses) is not none
 }
 
 // The count as the picture and the report both give it.
