@@ -52,6 +52,7 @@
 - Names ignore invisible characters, such as a soft hyphen. A name that has only those is refused.
 - Any of Unicode's line breaks ends a line, even a lone CR or one pasted from a word processor.
 - Two paths may have the same name, but two safeguards or two services may not.
+- The report shows a control character in a name as �, so that it can't act on a terminal.
 - Flags don't change the exit code.
 - `--out` replaces its file all at once, and may not name the same file as PLAN. If the plan comes
   from standard input, it may not name a file that holds just that plan.

@@ -3,11 +3,13 @@
 Draws the causes and consequences of one unwanted event as a bow tie, in SVG. It orders the paths so
 that a shared safeguard can be one box across neighboring rows, and repeats it under the same number
 where it can't. Colored tags show what each safeguard relies on. A path is flagged in red if it has
-no safeguards, or if one lost service would disable them all.
+no safeguards, or if one lost service would disable them all, through any chain of services and
+despite any backups.
 
     stet build
     tmp/main examples/library.txt --out tmp/library.svg
     tmp/main < examples/library.txt > tmp/library.svg
+    tmp/main examples/plant.txt --report
 
 It exits with 1 for a mistake in the plan, and with 2 for a wrong option or a file that it can't use.
 
@@ -35,23 +37,64 @@ Only `event:` is required. List a path's safeguards in the order in which they c
 is left to right on both sides. Every safeguard and service has to be declared, so that a misspelled
 name is refused and can't hide a flag. Safeguards are numbered in the order of their declarations.
 
-List all that a safeguard relies on, even indirectly. If your internet fails with the power, write
-`relies on: internet, power`.
+### Chains and backups
+
+    services: switchboard, battery
+    service: mains
+      relies on: switchboard
+    service: generator
+      relies on: switchboard
+    safeguard: Ventilation
+      relies on any of: mains, generator
+
+`service:` declares one service. Below it or a `safeguard:` go any number of `relies on:` and
+`relies on any of:` lines. It fails when any service on a `relies on:` line is down, or when all
+those on one `any of` line are. So losing the mains leaves this ventilation running, but losing the
+switchboard doesn't. An `any of` line needs two different services, and no service may rely on
+itself, even through others or as a backup.
+
+A box shows each `any of` line as a framed group of tags. A dashed tag is a service whose loss would
+disable the box, though it isn't on its `relies on:` lines. examples/plant.txt has both.
+
+## The report
+
+`--report` gives text in place of the picture: the count, the flagged causes, the flagged
+consequences, and what losing each service would do.
+
+    2 of 3 paths flagged
+    cause: Vandalism: no safeguards
+    consequence: Shut in: fails with power, internet
+    losing power: takes down internet; disables 1, 2; leaves 1 unprotected
+    losing internet: takes down nothing; disables 2; leaves 1 unprotected
+
+## Limits
+
+- The widths of characters that Arial lacks are estimated, so a long run of very wide ones, such as
+  ⟶, may spill out of its box.
+- A word of more than 20 letters may be cut in two.
+- More than 16 related paths get a good order, which may not be the best.
+- Each loss lists all that it takes down, so the output and the memory grow with the square of a
+  chain's length. A chain of 5,000 services takes about 2 s and 900 MB.
 
 ## What's proved, and what's only tested
 
 The proofs cover one stage at a time, in every run that finishes. Below each is where it stops.
 - **Reading.** An accepted plan has just the causes, consequences and safeguards that its lines
-  list, in that order. Each path has all the safeguards listed below it, in order, and each
-  safeguard relies on just the services listed below it. Every name that's used matches a declared
-  one, and no two services or two safeguards have names that match.
+  list, in that order. Each path has all the safeguards listed below it, in order. Each safeguard
+  and each `service:` relies on just the services listed below it, with a group for each `any of`
+  line. Every name that's used matches a declared one, no two services or two safeguards have names
+  that match, and the services have no loop.
   - Splitting the text into lines, and a line into its keyword and the rest, is only tested. So are
-    the title, the event, the list of services, which spellings count as a match, and that a
-    correct plan is accepted.
-- **Flags.** The rule picks out the paths with no safeguards, and those whose safeguards all rely on
-  one service, and names exactly those services. Any other path keeps a safeguard, whichever service
-  is lost. The count of flags is right, and so is each service's count of the paths that it would
-  leave unprotected.
+    the title, the event, the names on `services:` lines, the services' order, which spellings count
+    as a match, that a group's services differ, the messages, and that a correct plan is accepted.
+- **Losses.** Each loss takes down exactly the services, and disables exactly the safeguards, that
+  would fail if it spread one step at a time, for however long. Whatever is said to keep working
+  still has all that it relies on, and one service of each group.
+  - The order of those lists, and which tags are dashed, are only tested.
+- **Flags.** The rule picks out the paths with no safeguards, and those whose safeguards one loss
+  would all disable, and names exactly those services. Any other path keeps a safeguard, whichever
+  service is lost. The count of flags is right, and so is each service's count of the paths that it
+  would leave unprotected.
   - Showing the flags and the counts is only tested.
 - **Layout.** A side has one row for each path, which holds its safeguards in the given order. Each
   of those is in exactly one box, and a box only spans rows that have its safeguard. For any two
@@ -70,14 +113,16 @@ Only tested:
   - no word spills out of its box, is cut off by the page, is hidden or is too faint. They measure
     common Latin, Greek and Cyrillic letters and signs by Arial's real widths. For other
     characters and fonts the widths are only estimated.
+  - an ordinary word is whole wherever it's drawn, on a set of long ones
+- The report. On generated plans, it's compared with a plain model, and with what the picture says.
 - The order of the paths. For up to 16 on a side, the search is for the fewest boxes possible. It's
   compared with trying every order of up to 6, and with a second exact search on plans of 7 to 10
   and one of 16. On a larger side, each family of up to 16 paths that share safeguards, directly or
   through others, gets that search. A larger family only has to match or beat the order that you
   gave.
-- Saving the picture, keeping it from overwriting the plan, and that a run finishes promptly and
-  without a panic.
+- Saving the picture or the report, keeping it from overwriting the plan, and that a run finishes
+  promptly and without a panic.
 
 Indexes and arithmetic that aren't proved safe are checked at run time, and so is that a path's
-safeguards exist, that the search's order has each path once, that columns rise along a row, and
-that no row has a negative height.
+safeguards and a safeguard's services exist, that the search's order has each path once, that columns
+rise along a row, and that no row has a negative height.
