@@ -35,13 +35,13 @@
   disable, and how many paths that leaves unprotected. It doesn't count paths that had no safeguards
   to begin with.
 - A lone safeguard that relies on nothing doesn't flag its path.
-- A box shows its `relies on:` tags, then a framed group for each `any of` line, then dashed tags for
-  the other losses that would disable it. Each lists its services in the order of their
+- A box shows its `relies on:` tags, then a framed group for each `any of` line, then dashed tags
+  for the other losses that would disable it. Each lists its services in the order of their
   declarations. A service in a group also gets a dashed tag if losing it alone disables the box.
 - The key explains dashed tags only if a box has one, so a safeguard on no path doesn't count.
-- An ordinary word has letters and perhaps apostrophes, but no digits, and isn't Chinese, Japanese or
-  Korean. Up to three signs after it, such as a hyphen or a comma, stay with it, as do up to three
-  opening quotes or brackets. Anything else that's wider than a line is cut where the line is full.
+- An ordinary word has letters and perhaps apostrophes, but no digits, and isn't Chinese, Japanese
+  or Korean. Up to three signs after it, such as a hyphen or a comma, stay with it, as do up to
+  three opening quotes or brackets. Anything else that's too wide is cut where the line is full.
 - If an ordinary word wouldn't fit, the event grows wider, or all that side's boxes or labels do.
 - A `relies on` line of either kind can't go below `services:`. An `any of` line may repeat a name,
   so long as it has two different ones.

@@ -124,5 +124,5 @@ Only tested:
   promptly and without a panic.
 
 Indexes and arithmetic that aren't proved safe are checked at run time, and so is that a path's
-safeguards and a safeguard's services exist, that the search's order has each path once, that columns
-rise along a row, and that no row has a negative height.
+safeguards and a safeguard's services exist, that the search's order has each path once, that
+columns rise along a row, and that no row has a negative height.
