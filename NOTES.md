@@ -1,8 +1,9 @@
 # Notes
 
 ## Open questions
-- **Should the report's counts have commas from 1,000 up?** They do, as in `leaves 2,000
-  unprotected`, since they're the picture's counts. Safeguards' numbers have none in either.
+- **Should `--flagged-first` still lift a path when that takes more boxes than the order listed?**
+  It does, since the fewest boxes were asked for "within that". So rule 6 now compares with the
+  listed order once its flagged paths are lifted. Otherwise a red path would sometimes stay below.
 
 ## Rules that must always hold
 1. A path is flagged if it has no safeguards, or if one lost service would disable them all, however
@@ -12,7 +13,8 @@
 4. A box never lies across a path that it doesn't protect.
 5. A safeguard has the same number wherever it's drawn, and no other has that number.
 6. Neighboring paths share as many boxes as their orders allow, and moving the paths never takes
-   more boxes than leaving them as I listed them.
+   more boxes than leaving them as I listed them. With `--flagged-first`, that's the flagged ones as
+   I listed them, and then the others.
 7. A misspelled name never hides a flag.
 8. The key counts a path under every service whose loss would disable all its safeguards.
 9. Every path's line reaches the event.
@@ -21,11 +23,19 @@
 11. A backup never hides a flag when the same loss takes it down too.
 12. The report and the picture always agree.
 13. An ordinary word of up to 20 letters is never cut in two.
+14. With `--flagged-first`, no flagged path is below an unflagged one on its side.
+15. `--flagged-first` never changes which paths are flagged, the safeguards along a path, their
+    numbers, or what the header and the key say.
+16. Without `--flagged-first`, the flags have no say in the order. With it, a side where every path
+    is flagged, or none is, looks just the same.
 
 ## Other rules
 - Fewer boxes count for more than a narrow picture, so paths that share safeguards in a long chain
   make a wide one.
-- The paths stay in the given order unless another order is found to take fewer boxes.
+- The paths stay in the given order, with any that `--flagged-first` lifts on top, unless another
+  order is found to take fewer boxes.
+- Of equally good orders of up to 16 paths, it takes the one whose top row comes earliest in the
+  plan, then whose second row does, and so on.
 - A repeated safeguard slides into the column of its rightmost box on that side, if nothing is in
   the way.
 - A safeguard may be on both sides, or twice on one path. A box never spans the two sides.
@@ -52,6 +62,7 @@
 - Names ignore invisible characters, such as a soft hyphen. A name that has only those is refused.
 - Any of Unicode's line breaks ends a line, even a lone CR or one pasted from a word processor.
 - Two paths may have the same name, but two safeguards or two services may not.
+- The report's counts have commas from 1,000 up, as the picture's do. Safeguards' numbers have none.
 - The report shows a control character in a name as �, so that it can't act on a terminal.
 - Flags don't change the exit code.
 - `--out` replaces its file all at once, and may not name the same file as PLAN. If the plan comes
