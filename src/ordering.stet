@@ -49,16 +49,28 @@ fn Savings.along(self, order: [Int]) -> Int {
   total
 }
 
-pub fn arrange(paths: [RiskPath]) -> List<RiskPath> {
+// The first `top_count` paths stay above the rest.
+pub fn arrange(paths: [RiskPath], top_count: Size = 0) -> List<RiskPath> {
   // No path is lost or repeated.
   claim is_permutation(result, paths)
 
-  savings = Savings(paths)
-  if paths.size <= max_exact_paths { return reordered(paths, best_order(savings)) }
+  order = choose_order(Savings(paths), top_count)
+  reordered(paths[..top_count], order[..top_count])
+    + reordered(paths[top_count..], order[top_count..].map(at => at - top_count))
+}
+
+fn choose_order(savings: Savings, top_count: Int) -> List<Int> {
+  if savings.path_count <= max_exact_paths { return best_order(savings, top_count) }
+  if 0 < top_count < savings.path_count { return good_split_order(savings, top_count) }
 
   rough = good_order(savings)
   refined = by_family(rough, savings)
-  reordered(paths, if savings.along(refined) > savings.along(rough) { refined } else { rough })
+  if savings.along(refined) > savings.along(rough) { refined } else { rough }
+}
+
+// Orders just these paths, as if there were no others.
+fn order_among(savings: Savings, members: [Int], top_count: Int = 0) -> List<Int> {
+  choose_order(savings.among(members), top_count).map(at => members[at])
 }
 
 // Puts paths[order[0]] first, and so on.
@@ -77,7 +89,7 @@ fn reordered(paths: [RiskPath], order: [Int]) -> List<RiskPath> {
 }
 
 // The Held-Karp search. Of the best orders, it returns the one that puts earlier paths first.
-fn best_order(savings: Savings) -> List<Int> {
+fn best_order(savings: Savings, top_count: Int) -> List<Int> {
   count = savings.path_count
   everything = (1 << count) - 1
 
@@ -85,7 +97,7 @@ fn best_order(savings: Savings) -> List<Int> {
   // ahead[last][placed] is the most that the rows below can still save.
   var ahead = List.filled(count, List.filled(everything + 1, 0))
   for placed in reverse 0..everything {
-    for next in 0..count {
+    for next in 0..candidate_count(placed, top_count, count) {
       if has_bit(placed, next) { continue }
       after_next = ahead[next][with_bit(placed, next)]
       for last in 0..count {
@@ -96,16 +108,24 @@ fn best_order(savings: Savings) -> List<Int> {
 
   var order = List<Int>(), waiting = List.filled_by(count, path => path), placed = 0
   while not waiting.is_empty() {
-    totals = waiting.map(next => {
+    candidates = waiting.filter(next => next < candidate_count(placed, top_count, count))
+    totals = candidates.map(next => {
       savings.beside(order, order.size - 1, next) + ahead[next][with_bit(placed, next)]
     })
 
+    // The candidates are the first of those waiting, so they have the same positions.
     next = waiting.remove(totals.find_max_by(total => total) else panic("a path is waiting"))
     order.push(next)
     placed = with_bit(placed, next)
   }
 
   order
+}
+
+// The next row goes to one of the first so many paths: the top ones, until they're all placed.
+fn candidate_count(placed: Int, top_count: Int, count: Int) -> Int {
+  top = (1 << top_count) - 1
+  if (placed & top) == top { count } else { top_count }
 }
 
 fn has_bit(set: Int, bit: Int) -> Bool { (set & (1 << bit)) != 0 }
@@ -127,8 +147,7 @@ fn by_family(order: [Int], savings: Savings) -> List<Int> {
   }
 
   order.group_by(path => families.find(path)).values().flat_map(members => {
-    if members.size > max_exact_paths { return members }
-    best_order(savings.among(members)).map(at => members[at])
+    if members.size > max_exact_paths { members } else { order_among(savings, members) }
   })
 }
 
@@ -184,4 +203,11 @@ fn reverse_stretches(edit order: List<Int>, savings: Savings) -> Bool {
   }
 
   has_improved
+}
+
+// A good order of many paths, in which the first `top_count` stay above the rest.
+fn good_split_order(savings: Savings, top_count: Int) -> List<Int> {
+  given = List.filled_by(savings.path_count, path => path)
+  apart = order_among(savings, given[..top_count]) + order_among(savings, given[top_count..])
+  if savings.along(apart) > savings.along(given) { apart } else { given }
 }

@@ -2,8 +2,8 @@ import random
 import ./plan { SafeguardId }
 import ./samples { Rows, ids_of, most_shared, paths_of, shared_by_neighbors }
 
-fn order_of(rows: [List<SafeguardId>]) -> Text {
-  arrange(paths_of(rows)).map(path => path.name).join(" ")
+fn order_of(rows: [List<SafeguardId>], top_count: Size = 0) -> Text {
+  arrange(paths_of(rows), top_count).map(path => path.name).join(" ")
 }
 
 // Tries every order of paths[from..].
@@ -140,5 +140,50 @@ test "the search of many paths leaves no stretch that would be better reversed" 
       changed[top..end].reverse()
       expect savings.along(changed) <= savings.along(order)
     }
+  }
+}
+
+// The tests below keep the first few paths on top.
+
+test "the top paths stay on top even if that takes a box, and share with the first path below" {
+  rows: List<List<SafeguardId>> = [[1], [2], [1, 3], [2, 4], [3]]
+  expect order_of(rows) == "0 2 4 1 3"
+  expect order_of(rows, 2) == "0 1 3 2 4"  // "1 0 2 4 3" is as good, but starts later in the plan.
+  expect order_of([[1], [2], [1]], 2) == "1 0 2"
+}
+
+// Every order of these positions, starting with those that put earlier ones first.
+fn every_order(positions: [Int]) -> List<List<Int>> {
+  if positions.is_empty() { return [[]] }
+  positions.flat_map(first => {
+    every_order(positions.filter(at => at != first)).map(rest => List.filled(1, first) + rest)
+  })
+}
+
+test "of the best orders that keep the top paths on top, it takes the earliest" (rows: Rows) {
+  paths = paths_of(rows.map(ids_of))
+  orders = every_order(List.filled_by(paths.size, at => at))
+    .map(order => (-shared_by_neighbors(order.map(at => paths[at])), order))
+    .sorted()
+  for top_count in 0..=paths.size {
+    (_, best) = orders.first_where(((_, order)) => order[..top_count].all(at => at < top_count))
+      else panic("the given order is one of them")
+    expect arrange(paths, top_count) == best.map(at => paths[at])
+  }
+}
+
+test "keeping every path on top is the same as keeping none" (seed: u32) {
+  paths = tangled_paths(each(0, 7, 17, 25), seed)
+  expect arrange(paths, paths.size) == arrange(paths)
+}
+
+test "many paths keep the top ones on top, and only move if that saves a box" (seed: u32) {
+  var rng = random.stream(seed, 1)
+  paths = tangled_paths(rng.between(17, 40), seed)
+  top_count = Size(rng.between(1, paths.size - 1))
+  once = arrange(paths, top_count)
+  expect once[..top_count].all(path => paths[..top_count].has(path))
+  for (before, after) in [(paths, once), (once, arrange(once, top_count))] {
+    expect after == before or shared_by_neighbors(after) > shared_by_neighbors(before)
   }
 }
