@@ -43,7 +43,7 @@ pub fn flagged_count(losses: Losses) -> Int {
   losses.plan.paths().count(path => is_flagged(path, losses))
 }
 
-fn is_flagged(path: RiskPath, losses: Losses) -> Bool {
+pub fn is_flagged(path: RiskPath, losses: Losses) -> Bool {
   claim result == is_weak(path, losses.plan)
 
   flag_for(path, losses) is not none

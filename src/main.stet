@@ -1,4 +1,4 @@
-// bowtie [PLAN] [--report] [--out FILE]
+// bowtie [PLAN] [--flagged-first] [--report] [--out FILE]
 import cli
 import io
 import system
@@ -20,6 +20,7 @@ import ./report
 //   consequence: Shut in overnight
 data Options {
   plan: cli.FileOrDash?,  // the plan to draw, or else standard input
+  flagged_first: Bool,    // put the flagged paths above the others on each side of the picture
   report: Bool,           // give text for the minutes in place of the picture
   out: cli.FileOrDash?,   // save the result here instead of printing it
 }
@@ -39,11 +40,11 @@ fn file_holds(path: Path, bytes: [u8]) -> Bool {
   stat.kind is :file and stat.size == bytes.size and io.read(path) == bytes
 }
 
-fn run(source: Path?, out: Path?, is_report: Bool) {
+fn run(source: Path?, out: Path?, is_report: Bool, is_flagged_first: Bool) {
   if source is some(from) and out is some(to) and io.is_same_file(from, to) { fail OutputIsPlan {} }
   bytes = io.reader_or_stdin(source).read_all()
   parsed = parse_plan(bytes)
-  output = if is_report { report.write(parsed) } else { picture.draw(parsed) }
+  output = if is_report { report.write(parsed) } else { picture.draw(parsed, is_flagged_first) }
   if source is none and out is some(to) and file_holds(to, bytes) { fail OutputIsPlan {} }
   io.save_or_print(out, add => add(output))
 }
@@ -54,7 +55,8 @@ fn complain(exit_code: u8, message: Str) -> u8 {
 
 fn main() -> u8 {
   options = cli.read<Options>("bowtie") catch e { return cli.report(e) }
-  run(options.plan?.path(), options.out?.path(), options.report) catch failure {
+  (source, out) = (options.plan?.path(), options.out?.path())
+  run(source, out, options.report, options.flagged_first) catch failure {
     return match failure {
       Mistake(mistake) => complain(1, mistake.describe())
       OutputIsPlan(_) => complain(2, "--out would overwrite the plan")

@@ -123,12 +123,14 @@ test "two runs that save to one file leave one whole picture" with scenarios {
   })
 }
 
-// The report is the same from a file or from standard input, and printed or saved.
+// The report is the same from a file or from standard input, printed or saved, and with or without
+// --flagged-first.
 fn expect_report(text: Str, expected: Str) {
   write_file("plan.txt", text)
   printed = CommandResult { stdout: "{expected}\n" }
   expect run_command("--report", input: text) == printed
   expect run_command("plan.txt --report") == printed
+  expect run_command("plan.txt --report --flagged-first") == printed
   expect run_command("--report plan.txt --out minutes") == CommandResult {}
   expect read_file("minutes") == printed.stdout
 }
@@ -266,5 +268,152 @@ test "a report has the picture's exit codes, and never overwrites the plan" with
     }
 
     expect read_file("old.svg") == "old"
+  })
+}
+
+// The names of the causes from the top down, and then those of the consequences.
+fn rows_in(svg: Str) -> List<Text> {
+  view(svg)
+    .all("path")
+    .sorted_by(label => (label.outline().left.sign(), label.outline().top))
+    .map(label => label.all("text")[0].text)
+}
+
+// The picture is the same from a file or from standard input, and printed or saved.
+fn expect_flagged_first(text: Str, expected: Str) {
+  write_file("plan.txt", text)
+  printed = run_command("--flagged-first", input: text)
+  expect printed.exit_code == 0 and rows_in(printed.stdout).join("; ") == expected
+  expect run_command("plan.txt --flagged-first") == printed
+  expect run_command("--flagged-first plan.txt --out new.svg") == CommandResult {}
+  expect read_file("new.svg") == printed.stdout
+}
+
+const shut_in = """
+  event: A visitor is shut in
+  services: power
+  safeguard: Exit button
+    relies on: power
+  safeguard: Crash bar
+  safeguard: Help phone
+    relies on: power
+  safeguard: Patrol
+
+  """
+
+test "--flagged-first lifts both kinds of flagged path, on each side" with scenarios {
+  text = shut_in + """
+    cause: Lock jams
+      - Crash bar
+    cause: Timer slips
+      - Exit button
+    cause: Vandalism
+    consequence: Overnight stay
+      - Patrol
+    consequence: Panic
+      - Help phone
+    """
+  with_tool(() => {
+    expect_flagged_first(text, "Timer slips; Vandalism; Lock jams; Panic; Overnight stay")
+    expect rows_in(run_command("", input: text).stdout).join("; ")
+      == "Lock jams; Timer slips; Vandalism; Overnight stay; Panic"
+  })
+}
+
+test "the last flagged path shares a box with the first of the others" with scenarios {
+  text = shut_in + """
+    cause: Shutter drops
+      - Patrol
+    cause: Lock jams
+      - Exit button
+      - Crash bar
+    cause: Timer slips
+      - Exit button
+    cause: Vandalism
+    """
+  report_text = """
+    2 of 4 paths flagged
+    cause: Timer slips: fails with power
+    cause: Vandalism: no safeguards
+    losing power: takes down nothing; disables 1, 3; leaves 1 unprotected
+    """
+  with_tool(() => {
+    expect_flagged_first(text, "Vandalism; Timer slips; Lock jams; Shutter drops")
+    expect view(run_command("--flagged-first", input: text).stdout).all("safeguard").size == 3
+    expect_report(text, report_text)
+  })
+}
+
+test "of two paths that could share with the flagged one, the earlier does" with scenarios {
+  text = shut_in + """
+    safeguard: Spare key
+    consequence: Overnight stay
+      - Help phone
+      - Patrol
+    consequence: Missed medicine
+      - Exit button
+      - Crash bar
+    consequence: Complaint
+      - Spare key
+    consequence: Panic
+      - Exit button
+      - Help phone
+    """
+  with_tool(() => expect_flagged_first(text, "Panic; Overnight stay; Missed medicine; Complaint"))
+}
+
+test "--flagged-first lifts a path whose backup fails with the same loss" with scenarios {
+  text = """
+    event: Ammonia is released
+    services: switchboard, battery
+    service: mains
+      relies on: switchboard
+    service: generator
+      relies on: switchboard
+    safeguard: Alarm
+      relies on any of: mains, battery
+    safeguard: Ventilation
+      relies on any of: mains, generator
+    consequence: Injury
+      - Alarm
+    consequence: Explosion
+      - Ventilation
+    """
+  with_tool(() => expect_flagged_first(text, "Explosion; Injury"))
+}
+
+test "--flagged-first still orders a side with no flags for the fewest boxes" with scenarios {
+  text = """
+    event: A visitor is shut in
+    safeguard: Crash bar
+    safeguard: Patrol
+    cause: Lock jams
+      - Crash bar
+    cause: Shutter drops
+      - Patrol
+    cause: Timer slips
+      - Crash bar
+    """
+  with_tool(() => expect_flagged_first(text, "Lock jams; Timer slips; Shutter drops"))
+}
+
+test "a flagged path is lifted even if that takes more boxes than the listed order" with scenarios {
+  text = shut_in + """
+    cause: Lock jams
+      - Exit button
+      - Crash bar
+    cause: Timer slips
+      - Exit button
+      - Help phone
+    cause: Shutter drops
+      - Help phone
+      - Patrol
+    """
+  with_tool(() => {
+    expect_flagged_first(text, "Timer slips; Lock jams; Shutter drops")
+    boxes = ["", "--flagged-first"].map(
+      option => view(run_command(option, input: text).stdout).all("safeguard").size
+    )
+    expect boxes == [4, 5]
   })
 }

@@ -13,12 +13,12 @@ import ./wing_picture { draw_wing }
 const margin = 44
 const gap = 16  // Between the bow tie and what's above and below it.
 
-pub fn draw(plan: Plan) -> Text {
+pub fn draw(plan: Plan, is_flagged_first: Bool = false) -> Text {
   losses = Losses(plan)
   event = event_card(plan.event)
   knot_radius = (event.width.pow(2) + event.height.pow(2)).isqrt() / 2 + 14
-  causes = draw_wing(losses, :causes, knot_radius)
-  consequences = draw_wing(losses, :consequences, knot_radius)
+  causes = draw_wing(losses, :causes, knot_radius, is_flagged_first)
+  consequences = draw_wing(losses, :consequences, knot_radius, is_flagged_first)
 
   left = causes.frame.outer_x()
   width = consequences.frame.outer_x() - left

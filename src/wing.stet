@@ -58,11 +58,12 @@ spec fn are_boxed(grid: [Cells], spans: [Span], column_count: Int) -> Bool {
   }
 }
 
-pub fn Wing.new(paths: [RiskPath]) -> Wing {
+// The first `top_count` paths stay above the rest.
+pub fn Wing.new(paths: [RiskPath], top_count: Size = 0) -> Wing {
   // Each path has one row.
   claim is_permutation(result.rows, paths)
 
-  rows = ordering.arrange(paths)
+  rows = ordering.arrange(paths, top_count)
   chosen = columns.assign(rows)
   grid = List.filled_by(rows.size, row => spread(rows[row].safeguards, chosen[row]))
   Wing { rows, spans: spans_of(grid), grid }

@@ -15,7 +15,12 @@ const min_row_height = 52
 
 pub data WingPicture { frame: Frame, markup: Html }
 
-pub fn draw_wing(losses: Losses, side: Side, knot_radius: Int) -> WingPicture {
+pub fn draw_wing(
+  losses: Losses,
+  side: Side,
+  knot_radius: Int,
+  is_flagged_first: Bool,
+) -> WingPicture {
   plan = losses.plan
   (paths, caption, cloth, trim) = match side {
     :causes => (plan.causes, "Causes", palette.cause_cloth, palette.cause_trim)
@@ -23,7 +28,7 @@ pub fn draw_wing(losses: Losses, side: Side, knot_radius: Int) -> WingPicture {
       (plan.consequences, "Consequences", palette.consequence_cloth, palette.consequence_trim)
   }
 
-  wing = Wing(paths)
+  wing = if is_flagged_first { flagged_first_wing(losses, paths) } else { Wing(paths) }
   widths = widths_for(losses, wing)
   row_heights = wing.rows.map(path => row_height(losses, path, widths))
   frame = Frame(side, row_heights, wing.column_count(), knot_radius, widths)
@@ -37,6 +42,12 @@ pub fn draw_wing(losses: Losses, side: Side, knot_radius: Int) -> WingPicture {
   }
 
   WingPicture { frame, markup }
+}
+
+fn flagged_first_wing(losses: Losses, paths: [RiskPath]) -> Wing {
+  flagged = paths.filter(path => flags.is_flagged(path, losses))
+  others = paths.filter(path => not flags.is_flagged(path, losses))
+  Wing(flagged + others, top_count: flagged.size)
 }
 
 // Labels and boxes have their usual widths, unless an ordinary word needs more.
