@@ -4,7 +4,7 @@ import ./samples {
   Rows, ids_of, others_down, paths_of, plan_from, services_named, shared_by_neighbors,
   would_disable,
 }
-import ./viewer { Figure, view }
+import ./viewer { Drawing, Figure, view }
 
 fn plan_of(causes: Rows, consequences: Rows) -> Plan {
   Plan {
@@ -272,7 +272,7 @@ test "each path of a whole plan shows its warning, and meets its numbered and ta
   seed: u32,
 ) {
   drawn = plan_from(seed)
-  drawing = view(draw(drawn))
+  drawing = view(draw(drawn, is_flagged_first: each(false, true)))
   for (sign, paths) in [(-1, drawn.causes), (1, drawn.consequences)] {
     labels = on_side(drawing.all("path"), sign)
     boxes = on_side(drawing.all("safeguard"), sign).sorted_by(box => box.outline().left)
@@ -296,25 +296,57 @@ test "each path of a whole plan shows its warning, and meets its numbered and ta
   }
 }
 
+// The side's paths, in the order in which they're drawn from the top down.
+fn rows_on_side(drawing: Drawing, sign: Int, paths: [RiskPath]) -> List<RiskPath> {
+  on_side(drawing.all("path"), sign)
+    .sorted_by(label => label.outline().top)
+    .flat_map(label => paths.filter(path => path.name.cut(' ').0 == label.words().cut(' ').0))
+}
+
 test "neighbors in the picture share all the boxes that they can, and no fewer than as listed" (
   seed: u32,
 ) {
   drawn = plan_from(seed)
   drawing = view(draw(drawn))
   for (sign, paths) in [(-1, drawn.causes), (1, drawn.consequences)] {
-    labels = on_side(drawing.all("path"), sign).sorted_by(label => label.outline().top)
-    rows = labels.flat_map(
-      label => paths.filter(path => path.name.cut(' ').0 == label.words().cut(' ').0)
-    )
+    rows = rows_on_side(drawing, sign, paths)
     expect rows.size == paths.size
     saved = paths.sum(path => path.safeguards.size) - on_side(drawing.all("safeguard"), sign).size
     expect saved == shared_by_neighbors(rows) and saved >= shared_by_neighbors(paths)
   }
 }
 
+test "with the flagged paths first, none is below an unflagged one, and neighbors still share" (
+  seed: u32,
+) {
+  drawn = plan_from(seed)
+  drawing = view(draw(drawn, is_flagged_first: true))
+  for (sign, paths) in [(-1, drawn.causes), (1, drawn.consequences)] {
+    rows = rows_on_side(drawing, sign, paths)
+    lifted = paths.sorted_by(path => warning_for(drawn, path).is_empty())
+    expect rows.map(path => warning_for(drawn, path).is_empty())
+      == lifted.map(path => warning_for(drawn, path).is_empty())
+    saved = paths.sum(path => path.safeguards.size) - on_side(drawing.all("safeguard"), sign).size
+    expect saved == shared_by_neighbors(rows)
+    expect rows == lifted or saved > shared_by_neighbors(lifted)
+  }
+}
+
+test "the option changes nothing on a side where every path is flagged, or none is" (seed: u32) {
+  var drawn = plan_from(seed)
+  drawn.causes = drawn.causes.filter(path => warning_for(drawn, path).is_empty())
+  drawn.consequences = drawn.consequences.filter(path => not warning_for(drawn, path).is_empty())
+  expect draw(drawn, is_flagged_first: true) == draw(drawn)
+}
+
+test "there's no heading, gap or line between the flagged paths and the others" {
+  drawn = plan_of([[], [0]], [[], [], [0, 1], [1]])
+  expect draw(drawn, is_flagged_first: true) == draw(drawn)
+}
+
 test "the header, the event, the captions and the key of a whole plan say what's so" (seed: u32) {
   drawn = plan_from(seed)
-  drawing = view(draw(drawn))
+  drawing = view(draw(drawn, is_flagged_first: each(false, true)))
   expect drawing.all("key").map(entry => squeezed(entry.words()))
     == key_words(drawn).map(entry => squeezed(entry))
   expect drawing.all("event").map(knot => squeezed(knot.words())) == [squeezed(drawn.event)]
