@@ -137,8 +137,8 @@ fn Savings.beside(self, order: [Int], at: Int, path: Int) -> Int {
 }
 
 // Paths that share safeguards, directly or through others, are a family, and save nothing beside
-// any other path. This puts each family together, in its best order if it's small enough to search.
-fn by_family(order: [Int], savings: Savings) -> List<Int> {
+// any other path. Each family's members are listed as they come in `order`.
+fn families_in(order: [Int], savings: Savings) -> List<List<Int>> {
   var families = UnionFind.new()
   for a in 0..savings.path_count {
     for b in 0..a {
@@ -146,7 +146,12 @@ fn by_family(order: [Int], savings: Savings) -> List<Int> {
     }
   }
 
-  order.group_by(path => families.find(path)).values().flat_map(members => {
+  order.group_by(path => families.find(path)).values()
+}
+
+// Puts each family together, in its best order if it's small enough to search.
+fn by_family(order: [Int], savings: Savings) -> List<Int> {
+  families_in(order, savings).flat_map(members => {
     if members.size > max_exact_paths { members } else { order_among(savings, members) }
   })
 }
@@ -205,9 +210,51 @@ fn reverse_stretches(edit order: List<Int>, savings: Savings) -> Bool {
   has_improved
 }
 
-// A good order of many paths, in which the first `top_count` stay above the rest.
+// A good order of many paths, in which the first `top_count` stay above the rest. It's the best
+// one if no family is too large to search.
 fn good_split_order(savings: Savings, top_count: Int) -> List<Int> {
   given = List.filled_by(savings.path_count, path => path)
-  apart = order_among(savings, given[..top_count]) + order_among(savings, given[top_count..])
-  if savings.along(apart) > savings.along(given) { apart } else { given }
+  upper = order_among(savings, given[..top_count])
+  lower = order_among(savings, given[top_count..])
+  var orders: List<List<Int>> = [given, upper + lower, turned_to_meet(upper, lower, savings)]
+
+  // Only one family can share boxes where the two parts meet, so each small one is tried there.
+  for members in families_in(given, savings) {
+    upper_count = members.count(path => path < top_count)
+    if not 0 < upper_count < members.size <= max_exact_paths { continue }
+    orders.push(
+      upper.filter(path => not members.has(path))
+        + order_among(savings, members, upper_count)
+        + lower.filter(path => not members.has(path))
+    )
+  }
+
+  orders.max_by(order => savings.along(order)) else panic("the given order is one of them")
+}
+
+// Puts `upper` above `lower`, with each one turned so that the best two paths meet.
+fn turned_to_meet(upper: [Int], lower: [Int], savings: Savings) -> List<Int> {
+  upward = upper.reversed()
+  above = List.filled_by(upward.size, at => savings.along(starting_at(upward, at, savings)))
+  below = List.filled_by(lower.size, at => savings.along(starting_at(lower, at, savings)))
+  var best = (0, 0), most = -1
+  for a in 0..upward.size {
+    for b in 0..lower.size {
+      saved = above[a] + savings.between(upward[a], lower[b]) + below[b]
+      if saved > most {
+        best = (a, b)
+        most = saved
+      }
+    }
+  }
+
+  starting_at(upward, best.0, savings).reversed() + starting_at(lower, best.1, savings)
+}
+
+// Takes the order as a ring, and goes around from order[at] in whichever direction saves more.
+fn starting_at(order: [Int], at: Int, savings: Savings) -> List<Int> {
+  forward = order[at..] + order[..at]
+  var backward = copy forward
+  backward[1..].reverse()
+  if savings.along(backward) > savings.along(forward) { backward } else { forward }
 }

@@ -37,8 +37,14 @@ test "no order of a few paths shares more" (rows: Rows) {
 }
 
 // The same for more paths, by finding the best order of each set of them that ends in each one.
-fn most_by_sets(paths: [RiskPath]) -> Int {
-  shared = paths.map(a => paths.map(b => most_shared(a.safeguards, b.safeguards)))
+fn most_by_sets(paths: [RiskPath], top_count: Int = 0) -> Int {
+  // A large bonus for neighbors that are both on top, or both not, keeps those two parts apart.
+  bonus = 1000
+  shared = List.filled_by(paths.size, a => List.filled_by(paths.size, b => {
+    saved = most_shared(paths[a].safeguards, paths[b].safeguards)
+    if (a < top_count) == (b < top_count) { saved + bonus } else { saved }
+  }))
+
   var best = List.filled(1 << paths.size, List.filled(paths.size, 0))
   for set in 1..best.size {
     members = List.filled_by(paths.size, at => at).filter(at => ((set >> at) & 1) == 1)
@@ -51,7 +57,7 @@ fn most_by_sets(paths: [RiskPath]) -> Int {
     }
   }
 
-  best[best.size - 1].max() else 0
+  (best[best.size - 1].max() else 0) % bonus
 }
 
 fn tangled_paths(count: Int, seed: u32) -> List<RiskPath> {
@@ -186,4 +192,46 @@ test "many paths keep the top ones on top, and only move if that saves a box" (s
   for (before, after) in [(paths, once), (once, arrange(once, top_count))] {
     expect after == before or shared_by_neighbors(after) > shared_by_neighbors(before)
   }
+}
+
+test "no order of 16 paths that keeps the top ones on top shares more" {
+  paths = tangled_paths(16, 0)
+  expect shared_by_neighbors(arrange(paths, 7)) == most_by_sets(paths, 7)
+}
+
+test "a few related paths share the most that they can across the two parts, on any side" (
+  seed: u32,
+) {
+  var rng = random.stream(seed, 1)
+
+  // They're in up to three families, which compete for the place where the two parts meet.
+  family_count = rng.between(1, 3)
+  related = tangled_paths(rng.between(7, 10), seed).map(path => {
+    family = rng.below(family_count)
+    RiskPath { ..path, safeguards: path.safeguards.map(id => Size(id + 10 * family)) }
+  })
+
+  top_count = rng.between(0, related.size)
+  bare = paths_of(List.filled(each(0, 12), List<SafeguardId>()))
+  var upper = related[..top_count] + bare, lower = related[top_count..] + bare
+  rng.shuffle(edit upper)
+  rng.shuffle(edit lower)
+  expect shared_by_neighbors(arrange(upper + lower, upper.size)) == most_by_sets(related, top_count)
+}
+
+test "a shuffled chain is put together again across the two parts" (seed: u32) {
+  var rng = random.new(seed)
+  count = rng.between(17, 60)
+  top_count = Size(rng.between(1, count - 1))
+  var paths = paths_of(List.filled_by(count, at => List.filled_by(2, step => Size(at + step))))
+  rng.shuffle(edit paths[..top_count])
+  rng.shuffle(edit paths[top_count..])
+  expect shared_by_neighbors(arrange(paths, top_count)) == count - 1
+}
+
+test "two paths in the middle of a large family's parts are brought together" {
+  var rows = List.filled_by(40, at => List.filled(1, Size(at / 20)))
+  rows[7].push(2)
+  rows[31].push(2)
+  expect shared_by_neighbors(arrange(paths_of(rows), 20)) == 39  // One box for each safeguard.
 }

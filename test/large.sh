@@ -18,17 +18,24 @@ awk 'BEGIN {
   }
 }' > plan
 
-"$PROGRAM" plan -o large.svg
-
 expect_count() {
   count=$(grep -c "class='$1'" large.svg)
   [ "$count" = "$2" ] || { echo "expected $2 of $1, but got $count"; exit 1; }
 }
 
-expect_count path 4000
-expect_count flag 2000
-expect_count safeguard 600
+for option in '' --flagged-first; do
+  "$PROGRAM" plan $option -o large.svg
 
-for words in '2,000 of 4,000 paths flagged' 'and leaves 2,000 paths unprotected'; do
-  grep -qF ">$words<" large.svg || { echo "the picture doesn't say '$words'"; exit 1; }
+  expect_count path 4000
+  expect_count flag 2000
+  expect_count safeguard 600
+
+  for words in '2,000 of 4,000 paths flagged' 'and leaves 2,000 paths unprotected'; do
+    grep -qF ">$words<" large.svg || { echo "the picture doesn't say '$words'"; exit 1; }
+  done
 done
+
+# In the last picture, each side has 1,000 thick lines for the flagged paths, and then 1,000 thin.
+runs=$(sed -n "s/.*class='path'><path [^>]*stroke-width='\(.\)'.*/\1/p" large.svg | uniq -c)
+runs=$(echo $runs)
+[ "$runs" = '1000 4 1000 2 1000 4 1000 2' ] || { echo "the lines' widths come as $runs"; exit 1; }
