@@ -55,7 +55,7 @@ pub fn summary(losses: Losses) -> Text {
   "{flagged_count(losses).with_commas()} of {paths} flagged"
 }
 
-spec fn is_weak(path: RiskPath, plan: Plan) -> Bool {
+pub spec fn is_weak(path: RiskPath, plan: Plan) -> Bool {
   path.safeguards.size == 0 or any lost: ServiceId { all_rely_on(path, plan, lost) }
 }
 

@@ -51,8 +51,10 @@ fn Savings.along(self, order: [Int]) -> Int {
 
 // The first `top_count` paths stay above the rest.
 pub fn arrange(paths: [RiskPath], top_count: Size = 0) -> List<RiskPath> {
-  // No path is lost or repeated.
+  // No path is lost or repeated, and none leaves its part.
   claim is_permutation(result, paths)
+  claim is_permutation(result[..top_count], paths[..top_count])
+  claim is_permutation(result[top_count..], paths[top_count..])
 
   order = choose_order(Savings(paths), top_count)
   reordered(paths[..top_count], order[..top_count])

@@ -62,6 +62,8 @@ spec fn are_boxed(grid: [Cells], spans: [Span], column_count: Int) -> Bool {
 pub fn Wing.new(paths: [RiskPath], top_count: Size = 0) -> Wing {
   // Each path has one row.
   claim is_permutation(result.rows, paths)
+  claim is_permutation(result.rows[..top_count], paths[..top_count])
+  claim is_permutation(result.rows[top_count..], paths[top_count..])
 
   rows = ordering.arrange(paths, top_count)
   chosen = columns.assign(rows)

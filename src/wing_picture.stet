@@ -45,6 +45,18 @@ pub fn draw_wing(
 }
 
 fn flagged_first_wing(losses: Losses, paths: [RiskPath]) -> Wing {
+  // Each path still has one row, with just the safeguards that it had.
+  claim is_permutation(result.rows, paths)
+
+  // Going down from the top, nobody misses a flag by stopping at the first unflagged path.
+  claim every lower in 0..result.rows.size {
+    every upper in 0..lower {
+      if flags.is_weak(result.rows[lower], losses.plan) {
+        flags.is_weak(result.rows[upper], losses.plan)
+      }
+    }
+  }
+
   flagged = paths.filter(path => flags.is_flagged(path, losses))
   others = paths.filter(path => not flags.is_flagged(path, losses))
   Wing(flagged + others, top_count: flagged.size)
