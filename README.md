@@ -9,6 +9,7 @@ despite any backups.
     stet build
     tmp/main examples/library.txt --out tmp/library.svg
     tmp/main < examples/library.txt > tmp/library.svg
+    tmp/main examples/library.txt --flagged-first --out tmp/meeting.svg
     tmp/main examples/plant.txt --report
 
 It exits with 1 for a mistake in the plan, and with 2 for a wrong option or a file that it can't use.
@@ -56,6 +57,17 @@ itself, even through others or as a backup.
 A box shows each `any of` line as a framed group of tags. A dashed tag is a service whose loss would
 disable the box, though it isn't on its `relies on:` lines. examples/plant.txt has both.
 
+## Flagged paths first
+
+`--flagged-first` puts the flagged causes above the other causes, and the flagged consequences above
+the other consequences, even if that takes more boxes. Within that, the paths are ordered for the
+fewest boxes, counting those that the last flagged path shares with the first unflagged one. Of
+equally good orders of up to 16 paths, it takes the one whose top row comes earliest in the plan,
+then whose second row does, and so on.
+
+Only the order changes, so a side where every path is flagged, or none is, looks the same. So does
+the report.
+
 ## The report
 
 `--report` gives text in place of the picture: the count, the flagged causes, the flagged
@@ -98,8 +110,11 @@ The proofs cover one stage at a time, in every run that finishes. Below each is 
   - Showing the flags and the counts is only tested.
 - **Layout.** A side has one row for each path, which holds its safeguards in the given order. Each
   of those is in exactly one box, and a box only spans rows that have its safeguard. For any two
-  paths, it finds as many safeguards to share as their orders allow.
-  - That neighbors then do share those boxes is only tested, and so is the order of the paths.
+  paths, it finds as many safeguards to share as their orders allow. The layout for
+  `--flagged-first` has the same paths, and no flagged one below an unflagged one. That rests on a
+  check of the search's order, which is made on every run.
+  - That neighbors then do share those boxes is only tested. So is the rest of the paths' order, and
+    that the option chooses that layout.
 - **Placing.** A box lies across the middle of its own rows, and of no others. Boxes don't overlap,
   and stand in the order of their columns, between the labels and where the lines bend. A row is
   tall enough for the measured height of its label and of each box.
@@ -120,9 +135,14 @@ Only tested:
   and one of 16. On a larger side, each family of up to 16 paths that share safeguards, directly or
   through others, gets that search. A larger family only has to match or beat the order that you
   gave.
+- The order with `--flagged-first`. It's compared with trying every order of up to 6, ties included,
+  and with the second exact search on 7 to 10 related paths, alone or among 24 with no safeguards,
+  and on one plan of 16. A side with a larger family only has to match or beat the order that you
+  gave, once its flagged paths are lifted. On generated plans, the flags, the boxes along each path,
+  the header and the key agree with the same plain model with the option as without.
 - Saving the picture or the report, keeping it from overwriting the plan, and that a run finishes
   promptly and without a panic.
 
 Indexes and arithmetic that aren't proved safe are checked at run time, and so is that a path's
-safeguards and a safeguard's services exist, that the search's order has each path once, that
-columns rise along a row, and that no row has a negative height.
+safeguards and a safeguard's services exist, that the search's order has each path once and keeps
+any lifted ones on top, that columns rise along a row, and that no row has a negative height.
