@@ -96,9 +96,10 @@ The proofs cover one stage at a time, in every run that finishes. Below each is 
   and each `service:` relies on just the services listed below it, with a group for each `any of`
   line. Every name that's used matches a declared one, no two services or two safeguards have names
   that match, and the services have no loop.
-  - Splitting the text into lines, and a line into its keyword and the rest, is only tested. So are
-    the title, the event, the names on `services:` lines, the services' order, which spellings count
-    as a match, that a group's services differ, the messages, and that a correct plan is accepted.
+  - Splitting the text into lines, skipping comments and finding each line's keyword are only
+    tested. So are the title, the event, the names on `services:` lines, the services' order, which
+    spellings count as a match, that a group's services differ, the messages, and that a correct
+    plan is accepted.
 - **Losses.** Each loss takes down exactly the services, and disables exactly the safeguards, that
   would fail if it spread one step at a time, for however long. Whatever is said to keep working
   still has all that it relies on, and one service of each group.
@@ -111,14 +112,15 @@ The proofs cover one stage at a time, in every run that finishes. Below each is 
 - **Layout.** A side has one row for each path, which holds its safeguards in the given order. Each
   of those is in exactly one box, and a box only spans rows that have its safeguard. For any two
   paths, it finds as many safeguards to share as their orders allow. The layout for
-  `--flagged-first` has the same paths, and no flagged one below an unflagged one. That rests on a
-  check of the search's order, which is made on every run.
-  - That neighbors then do share those boxes is only tested. So is the rest of the paths' order, and
-    that the option chooses that layout.
-- **Placing.** A box lies across the middle of its own rows, and of no others. Boxes don't overlap,
-  and stand in the order of their columns, between the labels and where the lines bend. A row is
-  tall enough for the measured height of its label and of each box.
-  - Measuring the words, and drawing them and the lines in those places, is only tested.
+  `--flagged-first` has the same paths, and no flagged one below an unflagged one. The chosen order
+  is checked for that on every run, and a wrong one would stop the program.
+  - That neighbors then do share those boxes is only tested. So are finding the order with the
+    fewest boxes, breaking ties, and that `--flagged-first` switches to its layout.
+- **Placing.** On each side, a box lies across the middle of its own rows, and of no others. That
+  side's boxes don't overlap, and stand in the order of their columns, between the labels and where
+  the lines bend. A row is tall enough for the measured height of its label and of each box.
+  - Keeping the two sides clear of each other and of the event is only tested. So are measuring the
+    words, and drawing the boxes, words and lines in their places.
 
 Only tested:
 - That each stage's answer reaches the next, and all of the SVG. The tests read the pictures of
@@ -130,19 +132,20 @@ Only tested:
     characters and fonts the widths are only estimated.
   - an ordinary word is whole wherever it's drawn, on a set of long ones
 - The report. On generated plans, it's compared with a plain model, and with what the picture says.
-- The order of the paths. For up to 16 on a side, the search is for the fewest boxes possible. It's
-  compared with trying every order of up to 6, and with a second exact search on plans of 7 to 10
-  and one of 16. On a larger side, each family of up to 16 paths that share safeguards, directly or
-  through others, gets that search. A larger family only has to match or beat the order that you
-  gave.
-- The order with `--flagged-first`. It's compared with trying every order of up to 6, ties included,
-  and with the second exact search on 7 to 10 related paths, alone or among 24 with no safeguards,
-  and on one plan of 16. A side with a larger family only has to match or beat the order that you
-  gave, once its flagged paths are lifted. On generated plans, the flags, the boxes along each path,
-  the header and the key agree with the same plain model with the option as without.
+- The order of the paths, with and without `--flagged-first`. Paths are related if they share
+  safeguards, directly or through others.
+  - A side takes the fewest boxes possible if no group of related paths has more than 16. The tests
+    compare that with trying every order of up to 6 paths, and with a second exact search on 7 to 10
+    paths and on one plan of 16.
+  - With a larger group, the side as a whole takes no more boxes than the order that you gave, though
+    that group may. With the option, that means your order with the flagged paths moved to the top.
+- That `--flagged-first` leaves the flags, the boxes along each path, the header and the key as
+  they were.
 - Saving the picture or the report, keeping it from overwriting the plan, and that a run finishes
   promptly and without a panic.
 
-Indexes and arithmetic that aren't proved safe are checked at run time, and so is that a path's
-safeguards and a safeguard's services exist, that the search's order has each path once and keeps
-any lifted ones on top, that columns rise along a row, and that no row has a negative height.
+Checked on every run, where a failure would stop the program:
+- Indexes and arithmetic that aren't proved safe.
+- That a path's safeguards and a safeguard's services exist.
+- That the chosen order has each path once, with the flagged ones on top for `--flagged-first`.
+- That a row's columns run from left to right, and that no row has a negative height.
