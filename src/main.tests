@@ -94,6 +94,18 @@ test "the plan is never overwritten" with scenarios {
   })
 }
 
+test "a plan isn't overwritten by a longer version of itself, or by another plan" with scenarios {
+  text = "event: A visitor is shut in\ncause: Lock jams\n"
+  with_tool(() => {
+    write_file("plan.txt", text)
+    refusal = failure(2, "--out would overwrite the plan")
+    expect run_command("--report --out plan.txt", input: text + "cause: Vandalism\n") == refusal
+    expect run_command("sound --out plan.txt") == refusal
+    expect run_command("plan.txt --report").stdout
+      == "1 of 1 path flagged\ncause: Lock jams: no safeguards\n"
+  })
+}
+
 test "the picture of standard input is saved to any other file, even one as long as the plan"
     with scenarios {
   with_tool(() => {
