@@ -1,7 +1,10 @@
 // These tests run the real main on a simulated machine.
+import random { Rng }
 import server/scenarios {
-  CommandResult, check_all_or_nothing, check_concurrent, read_file, run_command, write_file,
+  CommandResult, check_all_or_nothing, check_concurrent, read_file, read_file_bytes, run_command,
+  write_file,
 }
+import ./samples { one_of }
 import ./viewer { view }
 
 const library: [u8] = embed "../examples/library.txt"
@@ -103,6 +106,67 @@ test "a plan isn't overwritten by a longer version of itself, or by another plan
     expect run_command("sound --out plan.txt") == refusal
     expect run_command("plan.txt --report").stdout
       == "1 of 1 path flagged\ncause: Lock jams: no safeguards\n"
+  })
+}
+
+// Lines that mention an event, or are like its line, but aren't one.
+const other_lines: List<Text> = [
+  "",
+  "# event: Not this",
+  "title: event: Nor this",
+  "cause: Café",
+  "- Undeclared",
+  "events",
+  "?",
+]
+
+// A file that has the given line among others, with any line break and in any usual encoding.
+fn file_with(line: Str, edit rng: Rng) -> List<u8> {
+  var lines = List.filled_by(rng.below(5), _ => one_of(edit rng, other_lines))
+  if rng.chance(0.1) { lines.push("long ".repeat(20_000)) }
+  lines.push(line)
+  rng.shuffle(edit lines)
+  text = lines.join(one_of(edit rng, ["\n", "\r\n", "\r", "\u{b}", "\u{c}"]))
+  marked = "\u{feff}{text}".char_list()
+  match rng.below(5) {
+    0 => concat([text])
+    1 => concat(["\u{feff}", text])
+    2 => text.char_list().map(char => u8(Int(char)))  // Latin-1
+    3 => marked.flat_map(char => copy u16(Int(char)).le_bytes()[..])
+    else => marked.flat_map(char => copy u16(Int(char)).be_bytes()[..])
+  }
+}
+
+test "a file is kept just if it has an event's line, whatever is drawn and however it arrives" (
+  seed: u32,
+) with scenarios {
+  var rng = random.new(seed)
+  event_line = one_of(edit rng, ["", "  ", "\t", "\u{a0}"])
+    + one_of(edit rng, ["event:", "Event:", "EVENT:"])
+    + one_of(edit rng, [" Flood", "Flood", " Café", ""])
+  (kept, replaced) = (file_with(event_line, edit rng), file_with("", edit rng))
+  options = one_of(edit rng, ["", "--report", "--flagged-first"])
+  source = one_of(edit rng, ["", "-", "sound", "misspelled", "kept"])
+  input = one_of(edit rng, [copy kept, concat([kept, "\ncause: More"]), concat([sound]), []])
+  with_tool(() => {
+    write_file("kept", kept)
+    expect run_command("{source} {options} -o kept", input)
+      == failure(2, "--out would overwrite the plan")
+    expect read_file_bytes("kept") == kept
+
+    write_file("replaced", replaced)
+    expect run_command("sound -o replaced") == CommandResult {}
+    expect read_file("replaced") == sound_picture()
+  })
+}
+
+test "a saved picture or report is replaced, even if its names look like an event's line"
+    with scenarios {
+  text = "title: event: A\nevent: event: B\nservices: event: C\ncause: event: D\n"
+  with_tool(() => {
+    expect run_command("{each("", "--report")} -o saved", input: text) == CommandResult {}
+    expect run_command("sound -o saved") == CommandResult {}
+    expect read_file("saved") == sound_picture()
   })
 }
 

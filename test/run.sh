@@ -37,3 +37,17 @@ expect_text err 'no such file or folder'
 expect_exit 0 "$PROGRAM" --help
 expect_text out usage
 expect_text out --flagged-first
+
+# Pipes and devices are written to without being searched for a plan.
+printf 'event: Flood\n' > plan
+"$PROGRAM" plan > flood.svg
+"$PROGRAM" plan -o /dev/null
+"$PROGRAM" plan -o /dev/stdout | cmp - flood.svg
+expect_exit 0 "$PROGRAM" plan -o /dev/stdout
+cmp out flood.svg
+{ echo Before; "$PROGRAM" plan -o /dev/stdout; } > out
+expect_text out '</svg>'
+mkfifo pipe
+timeout 20 "$PROGRAM" plan -o pipe &
+timeout 20 cmp pipe flood.svg
+wait $!
