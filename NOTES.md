@@ -28,6 +28,7 @@
     numbers, or what the header and the key say.
 16. Without `--flagged-first`, the flags have no say in the order. With it, a side where every path
     is flagged, or none is, looks just the same.
+17. Saving never destroys a plan.
 
 ## Other rules
 - Fewer boxes count for more than a narrow picture, so paths that share safeguards in a long chain
@@ -65,5 +66,6 @@
 - The report's counts have commas from 1,000 up, as the picture's do. Safeguards' numbers have none.
 - The report shows a control character in a name as �, so that it can't act on a terminal.
 - Flags don't change the exit code.
-- `--out` replaces its file all at once, and may not name the same file as PLAN. If the plan comes
-  from standard input, it may not name a file that holds just that plan.
+- `--out` replaces its file all at once, and may not name the same file as PLAN, even one with no
+  `event:` line. A file that can't be read isn't replaced, since it might be a plan.
+- If `--out` names a plan, that's reported before any mistake in the plan that's being drawn.

@@ -14,6 +14,11 @@ despite any backups.
 
 It exits with 1 for a mistake in the plan, and with 2 for a wrong option or a file that it can't use.
 
+`--out` never overwrites a plan, and exits with 2 instead. A plan is recognized by its contents: it's
+any ordinary file with a line that starts with `event:`, in any case and however it's indented. That
+holds even if the file has mistakes, or was saved as Latin-1 or UTF-16. Other files are replaced,
+such as saved pictures and reports, and pipes and devices are just written to.
+
 ## Writing a plan
 
     title: Unstaffed evenings

@@ -34,18 +34,29 @@ fn parse_plan(bytes: [u8]) -> Plan {
   plan_file.parse(text)
 }
 
-// Standard input doesn't say which file it came from, so that can only be known by its contents.
-fn file_holds(path: Path, bytes: [u8]) -> Bool {
-  stat = io.stat(path) else return false
-  stat.kind is :file and stat.size == bytes.size and io.read(path) == bytes
+// A pipe doesn't say which file it came from, so a plan has to be known by its contents. Only an
+// ordinary file is read, since reading a pipe or a device could wait forever.
+fn holds_plan(path: Path) -> Bool {
+  if io.stat(path)?.kind is not some(:file) { return false }
+  var file = io.reader(path)
+  while file.read_line() is some(line) {
+    if plan_file.has_event_line(line) { return true }
+  }
+
+  false
 }
 
 fn run(source: Path?, out: Path?, is_report: Bool, is_flagged_first: Bool) {
+  // Nothing is saved to a file until it has been found to hold no plan.
+  claim before io.save_or_print(target, _) {
+    if target is some(path) { holds_plan(path) returned false }
+  }
+
   if source is some(from) and out is some(to) and io.is_same_file(from, to) { fail OutputIsPlan {} }
   bytes = io.reader_or_stdin(source).read_all()
+  if out is some(to) and holds_plan(to) { fail OutputIsPlan {} }
   parsed = parse_plan(bytes)
   output = if is_report { report.write(parsed) } else { picture.draw(parsed, is_flagged_first) }
-  if source is none and out is some(to) and file_holds(to, bytes) { fail OutputIsPlan {} }
   io.save_or_print(out, add => add(output))
 }
 

@@ -202,6 +202,19 @@ fn read_line(number: Int, written: Str) -> Line? {
   line
 }
 
+// Whether there's an "event:" line, whatever mistakes are in it or around it. One mistake is the
+// wrong encoding: UTF-16 has a zero beside each of the keyword's letters, and a mark at its start
+// that isn't UTF-8.
+pub fn has_event_line(bytes: [u8]) -> Bool {
+  split_lines(bytes.utf8_lossy().replace("\u{0}", "")).any(line => {
+    (_, text) = unicode.split_prefix_where(
+      line,
+      char => char.is_space() or unicode.is_default_ignorable(char) or char == '\u{fffd}',
+    )
+    text.lower_ascii().starts_with(Keyword.event.prefix)
+  })
+}
+
 fn entries_of(entries: [Entry], keyword: Keyword) -> List<Entry> {
   entries.filter(entry => entry.heading.keyword == keyword)
 }
