@@ -89,6 +89,25 @@ test "a mistake is reported with its line, and leaves the old picture" with scen
   })
 }
 
+test "a safeguard doesn't join the path above when its own cause is commented out" with scenarios {
+  text = """
+    event: Smoke fills the room
+    services: power
+    safeguard: Alarm
+      relies on: power
+    safeguard: Bar
+    cause: Fire
+      - Alarm
+
+    # cause: Jam
+      - Bar
+    """
+  with_tool(() => {
+    expect run_command(each("", "--report"), input: text)
+      == failure(1, "line 10: this line's heading is commented out")
+  })
+}
+
 test "the plan is never overwritten" with scenarios {
   with_tool(() => {
     expect run_command("sound -o ./sound") == failure(2, "--out would overwrite the plan")
