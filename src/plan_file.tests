@@ -248,6 +248,51 @@ test "a plan reads back as it was written" (seed: u32) {
   expect parse(text) == written
 }
 
+fn commented_out(line: Str, edit rng: Rng) -> Text {
+  signs = one_of(edit rng, ["#", "# ", "  ## ", "# # ", "#\t", "\u{a0}#\u{a0}"])
+  signs + if rng.chance(0.3) { line.upper_ascii() } else { Text(line) }
+}
+
+// Blank lines, and comments that aren't headings.
+const remarks: List<Text> = ["", " ", "#", "# The cause: unknown", "# causes:", "# services: a"]
+
+test "commenting lines out is like deleting them, unless one is left without its heading" (
+  seed: u32,
+) {
+  var rng = random.stream(seed, 1)
+  var commented = List<Text>(), deleted = List<Text>()
+  var has_lost_heading = false, first_stray: Int? = none
+  stray_chance = one_of(edit rng, [0.0, 0.3])
+  for line in lines_of(plan_from(seed), edit rng) {
+    is_heading = not line.starts_with("-") and not line.starts_with("relies on")
+    is_out = if is_heading or not has_lost_heading {
+      rng.chance(0.1)
+    } else {
+      not rng.chance(stray_chance)
+    }
+
+    remark = one_of(edit rng, remarks)
+    commented.extend([remark, if is_out { commented_out(line, edit rng) } else { Text(line) }])
+    deleted.extend(["", if is_out { "" } else { line }])
+    if is_heading { has_lost_heading = is_out }
+    if has_lost_heading and not is_out and first_stray is none { first_stray = commented.size }
+  }
+
+  (text, without) = (commented.join("\n"), deleted.join("\n"))
+  if first_stray is some(number) {
+    expect refusal(text) == "{number}: this line's heading is commented out"
+  } else {
+    expect refusal(text) == refusal(without)
+    if refusal(text) == "accepted" { expect parse(text) == parse(without) }
+  }
+}
+
+test "a commented-out heading is named as the cause, even with no heading above it" {
+  heading = each("cause:", "Consequence: C", "SAFEGUARD: S", "service: s")
+  line = each("- S", "relies on: a", "relies on any of: a, b")
+  expect refusal("# {heading}\n\n# Why\n{line}") == "4: this line's heading is commented out"
+}
+
 test "nothing is dropped from a long list" {
   ids = List.filled_by(300, id => Size(id))
   written = Plan {
