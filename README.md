@@ -43,6 +43,11 @@ Only `event:` is required. List a path's safeguards in the order in which they c
 is left to right on both sides. Every safeguard and service has to be declared, so that a misspelled
 name is refused and can't hide a flag. Safeguards are numbered in the order of their declarations.
 
+A comment is a commented-out heading if, after its `#` signs and spaces, it starts with `cause:`,
+`consequence:`, `safeguard:` or `service:`, in any case. If the next line that's neither blank nor a
+comment is a `-` line, or a `relies on` line of either kind, that line is refused, since it would
+join the heading above. So comment out the whole block.
+
 ### Chains and backups
 
     services: switchboard, battery

@@ -135,12 +135,37 @@ fn read_lines(written: [Text]) -> List<Line> {
     }
   }
 
-  var lines = List<Line>()
+  // No line reaches past a commented-out heading, to add to the one above that.
+  claim if succeeds { stay_below_own_headings(result, written) }
+
+  var lines = List<Line>(), has_lost_heading = false
   for index, text in written {
-    if read_line(index + 1, text) is some(line) { lines.push(line) }
+    invariant stay_below_own_headings(lines, written)
+    invariant has_lost_heading or has_no_commented_heading(written, last_number(lines), index)
+
+    if read_line(index + 1, text) is some(line) {
+      if has_lost_heading and line.keyword is :relies_on | :any_of | :item {
+        fail line.mistake("this line's heading is commented out")
+      }
+
+      lines.push(line)
+      has_lost_heading = false
+    } else if is_commented_heading(text) {
+      has_lost_heading = true
+    }
   }
 
   lines
+}
+
+fn is_commented_heading(written: Str) -> Bool {
+  (signs, text) = unicode.split_prefix_where(written, char => char == '#' or char.is_space())
+  signs.has('#') and keyword_of(text) is some(:cause | :consequence | :safeguard | :service)
+}
+
+fn keyword_of(text: Str) -> Keyword? {
+  lower = text.lower_ascii()
+  Keyword.all.first_where(known => lower.starts_with(known.prefix))
 }
 
 fn group(lines: [Line]) -> List<Entry> {
@@ -192,7 +217,7 @@ fn split_lines(text: Str) -> List<Text> {
 fn read_line(number: Int, written: Str) -> Line? {
   text = unicode.words(written).join(" ")
   if text.is_empty() or text.starts_with("#") { return none }
-  keyword = Keyword.all.first_where(known => text.lower_ascii().starts_with(known.prefix)) else {
+  keyword = keyword_of(text) else {
     choices = Keyword.all.map(known => "\"{known.prefix}\"").join(", ")
     fail Mistake { line_number: number, message: "a line has to start with one of {choices}" }
   }
@@ -211,7 +236,7 @@ pub fn has_event_line(bytes: [u8]) -> Bool {
       line,
       char => char.is_space() or unicode.is_default_ignorable(char) or char == '\u{fffd}',
     )
-    text.lower_ascii().starts_with(Keyword.event.prefix)
+    keyword_of(text) is some(:event)
   })
 }
 

@@ -236,11 +236,16 @@ fn path_lines(plan: Plan, keyword: Str, path: RiskPath) -> List<Text> {
   ["{keyword} {path.name}"] + path.safeguards.map(id => "- {plan.safeguards[id].name}")
 }
 
+fn is_heading(line: Str) -> Bool {
+  not line.starts_with("-") and not line.starts_with("relies on")
+}
+
 test "a plan reads back as it was written" (seed: u32) {
   written = plan_from(seed)
   var rng = random.stream(seed, 1), text = ""
   for line in lines_of(written, edit rng) {
-    text.add(one_of(edit rng, ["", "  ", "\t", "\n", "# cause: Not this\n", "  # - Nor this\n"]))
+    comment = if is_heading(line) { "# cause: Not this\n" } else { "# Not this\n" }
+    text.add(one_of(edit rng, ["", "  ", "\t", "\n", comment, "  # - Nor this\n"]))
     text.add(if line.starts_with("-") and rng.chance(0.3) { line.upper_ascii() } else { line })
     text.add(one_of(edit rng, ["\n", " \n", "\r\n"]))
   }
@@ -264,8 +269,7 @@ test "commenting lines out is like deleting them, unless one is left without its
   var has_lost_heading = false, first_stray: Int? = none
   stray_chance = one_of(edit rng, [0.0, 0.3])
   for line in lines_of(plan_from(seed), edit rng) {
-    is_heading = not line.starts_with("-") and not line.starts_with("relies on")
-    is_out = if is_heading or not has_lost_heading {
+    is_out = if is_heading(line) or not has_lost_heading {
       rng.chance(0.1)
     } else {
       not rng.chance(stray_chance)
@@ -274,7 +278,7 @@ test "commenting lines out is like deleting them, unless one is left without its
     remark = one_of(edit rng, remarks)
     commented.extend([remark, if is_out { commented_out(line, edit rng) } else { Text(line) }])
     deleted.extend(["", if is_out { "" } else { line }])
-    if is_heading { has_lost_heading = is_out }
+    if is_heading(line) { has_lost_heading = is_out }
     if has_lost_heading and not is_out and first_stray is none { first_stray = commented.size }
   }
 

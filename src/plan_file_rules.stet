@@ -105,3 +105,20 @@ spec fn is_well_formed(entry: Entry) -> Bool {
     }
   }
 }
+
+// Whether no commented-out heading lies between a line that adds to a heading and the line above.
+spec fn stay_below_own_headings(lines: [Line], written: [Text]) -> Bool {
+  every at, line in lines {
+    if line.keyword is :relies_on | :any_of | :item {
+      has_no_commented_heading(written, last_number(lines[..at]), line.number - 1)
+    }
+  }
+}
+
+spec fn has_no_commented_heading(written: [Text], from: Int, to: Int) -> Bool {
+  every index in 0..written.size {
+    if from <= index < to { not is_commented_heading(written[index]) }
+  }
+}
+
+spec fn last_number(lines: [Line]) -> Int { lines.last()?.number else 0 }
