@@ -352,6 +352,34 @@ test "the report has causes and then consequences, in the plan's order" with sce
   with_tool(() => expect_report(text, expected))
 }
 
+test "a pasted hyphen or quote finds the declared name, which is shown as declared" with scenarios {
+  text = """
+    event: A visitor is shut in
+    services: Wi-Fi, staff’s key
+    safeguard: Phone
+      relies on: Wi-Fi
+    safeguard: Push-to-exit button
+      relies on: wi\u{2011}fi, staff's key
+    safeguard: Bar
+    cause: Jam
+      - Phone
+      # - Bar
+      - Push\u{2013}to\u{2013}exit button
+    # cause: Fire
+    #   - Bar
+
+    consequence: תקלה במערכת UPS בלילה
+    """
+  expected = """
+    2 of 2 paths flagged
+    cause: Jam: fails with Wi-Fi
+    consequence: תקלה במערכת UPS בלילה: no safeguards
+    losing Wi-Fi: takes down nothing; disables 1, 2; leaves 1 unprotected
+    losing staff’s key: takes down nothing; disables 2; leaves 0 unprotected
+    """
+  with_tool(() => expect_report(text, expected))
+}
+
 test "a report has the picture's exit codes, and never overwrites the plan" with scenarios {
   with_tool(() => {
     expect run_command("sound --report -o sound") == failure(2, "--out would overwrite the plan")

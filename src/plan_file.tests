@@ -86,6 +86,22 @@ test "a soft hyphen doesn't make a second service, which would hide a flag" {
   expect refusal(text) == "2: the service \"pow\u{ad}er\" is declared twice"
 }
 
+test "a pasted hyphen doesn't make a second service, which would hide a flag" {
+  text = """
+    event: A visitor is shut in
+    services: Wi-Fi
+    services: Wi\u{2011}Fi
+    safeguard: Phone
+      relies on: Wi-Fi
+    safeguard: Camera
+      relies on: Wi\u{2011}Fi
+    cause: Jam
+      - Phone
+      - Camera
+    """
+  expect refusal(text) == "3: the service \"Wi\u{2011}Fi\" is declared twice"
+}
+
 test "a loop is refused at one of its lines, and only its own services are named" {
   expect refusal("event: E\nservice: power\nrelies on: POWER")
     == `3: there's a loop: "power" relies on "power"`
