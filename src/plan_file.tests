@@ -398,3 +398,41 @@ test "no name can be declared that looks like another, or like nothing" (seed: u
   expect refusal("{first}{keyword} {blank}") == "3: nothing follows \"{keyword}\""
   expect refusal("{first}services: a, {blank}") == "3: a name is missing beside a comma"
 }
+
+// The signs on each line count as one another, and as no others. The last four only look similar.
+const signs_by_kind: List<Text> = [
+  "-\u{2010}\u{2011}\u{2012}\u{2013}\u{2014}\u{2015}\u{2212}",
+  "'\u{2018}\u{2019}\u{2bc}",
+  "\"\u{201c}\u{201d}",
+  "\u{2016}",
+  "\u{201a}",
+  "\u{2032}",
+  "\u{ff0d}",
+]
+
+test "two spellings are one name just if their signs are of one kind, wherever they're used" {
+  signs = signs_by_kind.join("").char_list()
+  (a, b) = (each(signs), each(signs))
+  (declared, other) = ("{a}Wi{a}Fi", "{b}wi{b}fi")
+  is_same = signs_by_kind.any(kind => kind.contains("{a}") and kind.contains("{b}"))
+  start = "event: E\nservices: {declared}, power\nsafeguard: {declared}\n"
+  for keyword in ["services:", "service:", "safeguard:"] {
+    expect refusal("{start}{keyword} {other}")
+      .ends_with(if is_same { "is declared twice" } else { "accepted" })
+  }
+
+  for before in [
+    "relies on:",
+    "relies on any of: power,",
+    "service: S\nrelies on:",
+    "cause: C\n-",
+  ] {
+    text = "{start}{before} {other}"
+    if is_same {
+      expect parse(text) == parse("{start}{before} {declared}")
+      expect parse(text).services[0].name == declared and parse(text).safeguards[0].name == declared
+    } else {
+      expect refusal(text).ends_with("isn't declared")
+    }
+  }
+}
