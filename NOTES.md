@@ -29,7 +29,7 @@
 16. Without `--flagged-first`, the flags have no say in the order. With it, a side where every path
     is flagged, or none is, looks just the same.
 17. Saving never destroys a plan.
-18. A commented-out heading never hides a flag.
+18. Neither a commented-out heading nor a pasted hyphen or quote hides a flag.
 
 ## Other rules
 - Fewer boxes count for more than a narrow picture, so paths that share safeguards in a long chain

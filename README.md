@@ -43,6 +43,11 @@ Only `event:` is required. List a path's safeguards in the order in which they c
 is left to right on both sides. Every safeguard and service has to be declared, so that a misspelled
 name is refused and can't hide a flag. Safeguards are numbered in the order of their declarations.
 
+In the names of services and safeguards, a pasted hyphen or quote matches the typed one. U+2010 to
+U+2015 and U+2212 count as `-`, U+2018, U+2019 and U+02BC as `'`, and U+201C and U+201D as `"`. So
+either spelling finds the declared name, which is shown as declared, and declaring both is refused.
+Other look-alikes, such as a Cyrillic а and a Latin a, remain different names.
+
 A comment is a commented-out heading if, after its `#` signs and spaces, it starts with `cause:`,
 `consequence:`, `safeguard:` or `service:`, in any case. If the next line that's neither blank nor a
 comment is a `-` line, or a `relies on` line of either kind, that line is refused, since it would

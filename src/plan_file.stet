@@ -34,10 +34,25 @@ fn Line.mistake(self, message: Str) -> Mistake { Mistake { line_number: @number,
 data Entry { heading: Line, details: List<Line> = [] }
 
 // Names are compared by this. It leaves out the invisible characters that pasted text may hold,
-// such as a soft hyphen, or else two services could look like one.
+// such as a soft hyphen, and makes its hyphens and quotes plain, or else two services could look
+// like one.
 fn key_of(name: Str) -> Text {
   visible = unicode.split_where(name, unicode.is_default_ignorable).join("")
-  unicode.name_key(unicode.words(visible).join(" "))
+  var key = ""
+  for char in unicode.name_key(unicode.words(visible).join(" ")).chars {
+    key.push_char(as_typed(char))
+  }
+
+  key
+}
+
+fn as_typed(char: Char) -> Char {
+  match char {
+    '\u{2010}'..='\u{2015}' | '\u{2212}' => '-'
+    '\u{2018}' | '\u{2019}' | '\u{2bc}' => '\''
+    '\u{201c}' | '\u{201d}' => '"'
+    else => char
+  }
 }
 
 fn looks_blank(name: Str) -> Bool { key_of(name).is_empty() }
