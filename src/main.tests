@@ -540,3 +540,68 @@ test "a flagged path is lifted even if that takes more boxes than the listed ord
     expect boxes == [4, 5]
   })
 }
+
+const a_and_b_need_power = """
+  event: A visitor is shut in
+  services: power
+  safeguard: A
+    relies on: power
+  safeguard: B
+    relies on: power
+  safeguard: X
+  safeguard: Y
+
+  """
+
+fn held_back(side: Str) -> Text {
+  "bowtie: the flagged {side} aren't on top, since that would take more boxes\n"
+}
+
+fn boxes_on_left(svg: Str) -> Int {
+  view(svg).all("safeguard").count(box => box.outline().left < 0)
+}
+
+test "a side is held back if lifting would take more boxes, and the other is still lifted"
+    with scenarios {
+  text = a_and_b_need_power + """
+    cause: One
+      - A
+      - X
+    cause: Two
+      - A
+      - B
+    cause: Three
+      - B
+      - Y
+    consequence: Overnight stay
+      - X
+    consequence: Panic
+      - A
+    """
+  with_tool(() => {
+    printed = run_command("--flagged-first", input: text)
+    expect boxes_on_left(printed.stdout) == 4
+    expect printed.stderr == held_back("causes")
+    expect_flagged_first(text, "One; Two; Three; Panic; Overnight stay")
+  })
+}
+
+test "a path is lifted if that takes as many boxes as the listed order, though another takes fewer"
+    with scenarios {
+  text = a_and_b_need_power + """
+    cause: One
+      - A
+      - X
+    cause: Three
+      - B
+      - Y
+    cause: Two
+      - A
+      - B
+    """
+  with_tool(() => {
+    expect_flagged_first(text, "Two; One; Three")
+    expect boxes_on_left(run_command("--flagged-first", input: text).stdout) == 5
+    expect boxes_on_left(run_command("", input: text).stdout) == 4
+  })
+}
