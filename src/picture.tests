@@ -1,7 +1,9 @@
 // These tests read the SVG back, and judge it by what someone who looked at it would see.
+import random { Rng }
+import ./ordering
 import ./plan { RiskPath, Safeguard }
 import ./samples {
-  Rows, ids_of, others_down, paths_of, plan_from, services_named, shared_by_neighbors,
+  Rows, ids_of, one_of, others_down, paths_of, plan_from, services_named, shared_by_neighbors,
   would_disable,
 }
 import ./viewer { Drawing, Figure, view }
@@ -307,12 +309,47 @@ test "neighbors in the picture share all the boxes that they can, and no fewer t
   seed: u32,
 ) {
   drawn = plan_from(seed)
-  drawing = view(draw(drawn))
+  drawing = view(draw(drawn, is_flagged_first: each(false, true)))
   for (sign, paths) in [(-1, drawn.causes), (1, drawn.consequences)] {
     rows = rows_on_side(drawing, sign, paths)
     expect rows.size == paths.size
     saved = paths.sum(path => path.safeguards.size) - on_side(drawing.all("safeguard"), sign).size
     expect saved == shared_by_neighbors(rows) and saved >= shared_by_neighbors(paths)
+  }
+}
+
+// A plan whose paths may be listed in a good order, so that lifting the flagged ones often costs a
+// box.
+fn well_listed_plan_from(seed: u32) -> Plan {
+  var rng = random.new(seed)
+  Plan {
+    event: "Event",
+    services: services_named(["power"]),
+    safeguards: List.filled_by(8, id => Safeguard {
+      name: "G{id}",
+      relies_on: if id < 5 { [0] } else { [] },
+    }),
+    causes: well_listed_paths(edit rng),
+    consequences: well_listed_paths(edit rng),
+  }
+}
+
+fn well_listed_paths(edit rng: Rng) -> List<RiskPath> {
+  paths = paths_of(List.filled_by(one_of(edit rng, [3, 4, 6, 17, 25]), _ => {
+    List.filled_by(rng.below(4), _ => Size(rng.below(8)))
+  }))
+
+  if rng.chance(0.7) { ordering.arrange(paths) } else { paths }
+}
+
+test "with any options, a side takes no more boxes than as listed, even if that's hard to beat" (
+  seed: u32,
+) {
+  drawn = well_listed_plan_from(seed)
+  boxes = view(draw(drawn, is_flagged_first: each(false, true))).all("safeguard")
+  for (sign, paths) in [(-1, drawn.causes), (1, drawn.consequences)] {
+    expect on_side(boxes, sign).size
+      <= paths.sum(path => path.safeguards.size) - shared_by_neighbors(paths)
   }
 }
 
