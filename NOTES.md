@@ -1,9 +1,7 @@
 # Notes
 
 ## Open questions
-- **Should `--flagged-first` still lift a path when that takes more boxes than the order listed?**
-  It does, since the fewest boxes were asked for "within that". So rule 6 now compares with the
-  listed order once its flagged paths are lifted. Otherwise a red path would sometimes stay below.
+None.
 
 ## Rules that must always hold
 1. A path is flagged if it has no safeguards, or if one lost service would disable them all, however
@@ -13,8 +11,7 @@
 4. A box never lies across a path that it doesn't protect.
 5. A safeguard has the same number wherever it's drawn, and no other has that number.
 6. Neighboring paths share as many boxes as their orders allow, and moving the paths never takes
-   more boxes than leaving them as I listed them. With `--flagged-first`, that's the flagged ones as
-   I listed them, and then the others.
+   more boxes than leaving them as I listed them.
 7. A misspelled name never hides a flag.
 8. The key counts a path under every service whose loss would disable all its safeguards.
 9. Every path's line reaches the event.
@@ -23,7 +20,8 @@
 11. A backup never hides a flag when the same loss takes it down too.
 12. The report and the picture always agree.
 13. An ordinary word of up to 20 letters is never cut in two.
-14. With `--flagged-first`, no flagged path is below an unflagged one on its side.
+14. With `--flagged-first`, no flagged path is below an unflagged one on its side, unless lifting
+    them would break rule 6. Then that side looks just as it does without the option, and I'm told.
 15. `--flagged-first` never changes which paths are flagged, the safeguards along a path, their
     numbers, or what the header and the key say.
 16. Without `--flagged-first`, the flags have no say in the order. With it, a side where every path
@@ -36,6 +34,8 @@
   make a wide one.
 - The paths stay in the given order, with any that `--flagged-first` lifts on top, unless another
   order is found to take fewer boxes.
+- The lines about sides that were held back come once the picture is written, with the causes first.
+  A side gets none if its flagged paths are on top all the same, which can happen past 16 paths.
 - Of equally good orders of up to 16 paths, it takes the one whose top row comes earliest in the
   plan, then whose second row does, and so on.
 - A repeated safeguard slides into the column of its rightmost box on that side, if nothing is in

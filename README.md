@@ -75,10 +75,15 @@ disable the box, though it isn't on its `relies on:` lines. examples/plant.txt h
 ## Flagged paths first
 
 `--flagged-first` puts the flagged causes above the other causes, and the flagged consequences above
-the other consequences, even if that takes more boxes. Within that, the paths are ordered for the
-fewest boxes, counting those that the last flagged path shares with the first unflagged one. Of
-equally good orders of up to 16 paths, it takes the one whose top row comes earliest in the plan,
-then whose second row does, and so on.
+the other consequences. Within that, the paths are ordered for the fewest boxes, counting those that
+the last flagged path shares with the first unflagged one. Of equally good orders of up to 16 paths,
+it takes the one whose top row comes earliest in the plan, then whose second row does, and so on.
+
+There's one exception. If the best order found with the flagged paths on top takes more boxes than
+the order that you listed, that side is drawn just as without the option. Each side is decided
+separately. The exit code is still 0, and each side that's held back gets a line on standard error:
+
+    bowtie: the flagged causes aren't on top, since that would take more boxes
 
 Only the order changes, so a side where every path is flagged, or none is, looks the same. So does
 the report.
@@ -127,10 +132,14 @@ The proofs cover one stage at a time, in every run that finishes. Below each is 
 - **Layout.** A side has one row for each path, which holds its safeguards in the given order. Each
   of those is in exactly one box, and a box only spans rows that have its safeguard. For any two
   paths, it finds as many safeguards to share as their orders allow. The layout for
-  `--flagged-first` has the same paths, and no flagged one below an unflagged one. The chosen order
-  is checked for that on every run, and a wrong one would stop the program.
+  `--flagged-first` has the same paths. It either takes no more boxes than the listed order, or is
+  the layout without the option. It has no flagged path below an unflagged one, unless the order
+  found for that takes more boxes than the listed one. That order is checked for having the flagged
+  paths on top on every run, and a wrong one would stop the program.
   - That neighbors then do share those boxes is only tested. So are finding the order with the
-    fewest boxes, breaking ties, and that `--flagged-first` switches to its layout.
+    fewest boxes, breaking ties, that the layout without the option takes no more boxes than the
+    listed order, that `--flagged-first` switches to its layout, and the line about a side that's
+    held back.
 - **Placing.** On each side, a box lies across the middle of its own rows, and of no others. That
   side's boxes don't overlap, and stand in the order of their columns, between the labels and where
   the lines bend. A row is tall enough for the measured height of its label and of each box.
@@ -153,7 +162,7 @@ Only tested:
     compare that with trying every order of up to 6 paths, and with a second exact search on 7 to 10
     paths and on one plan of 16.
   - With a larger group, the side as a whole takes no more boxes than the order that you gave, though
-    that group may. With the option, that means your order with the flagged paths moved to the top.
+    that group may. That holds with the option too.
 - That `--flagged-first` leaves the flags, the boxes along each path, the header and the key as
   they were.
 - Saving the picture or the report, keeping it from overwriting the plan, and that a run finishes
@@ -162,5 +171,5 @@ Only tested:
 Checked on every run, where a failure would stop the program:
 - Indexes and arithmetic that aren't proved safe.
 - That a path's safeguards and a safeguard's services exist.
-- That the chosen order has each path once, with the flagged ones on top for `--flagged-first`.
+- That the chosen order has each path once, with the flagged ones on top where they're lifted.
 - That a row's columns run from left to right, and that no row has a negative height.

@@ -13,7 +13,7 @@ fn has_red(figure: Figure) -> Bool {
 }
 
 test "red is used for every warning, and for nothing else" (seed: u32) {
-  drawing = view(picture.draw(plan_from(seed)))
+  drawing = view(picture.draw(plan_from(seed)).svg)
   for at, figure in drawing.figures {
     is_warning = match figure.class[..] {
       "path" => figure.has_flag()
@@ -26,7 +26,7 @@ test "red is used for every warning, and for nothing else" (seed: u32) {
 }
 
 test "lines, flags and the edges of boxes stand out from what's behind them" (seed: u32) {
-  drawing = view(picture.draw(plan_from(seed)))
+  drawing = view(picture.draw(plan_from(seed)).svg)
   cloths = drawing.all("").flat_map(figure => figure.all("path"))
   for figure in drawing.all("path") + drawing.all("safeguard") {
     // That's a path's line, or a box's outline. WCAG asks for 3 to 1 in a diagram.
@@ -42,12 +42,14 @@ test "lines, flags and the edges of boxes stand out from what's behind them" (se
 
 test "eight services have eight colors, which are the same on boxes, on flags and in the key" {
   ids = List.filled_by(8, id => Size(id))
-  drawing = view(picture.draw(Plan {
-    event: "Event",
-    services: services_named(ids.map(id => "service {id}")),
-    safeguards: [Safeguard { name: "Guard", relies_on: ids[1..] }],
-    causes: [RiskPath { name: "Cause", safeguards: [0] }],
-  }))
+  drawing = view(
+    picture.draw(Plan {
+      event: "Event",
+      services: services_named(ids.map(id => "service {id}")),
+      safeguards: [Safeguard { name: "Guard", relies_on: ids[1..] }],
+      causes: [RiskPath { name: "Cause", safeguards: [0] }],
+    }).svg
+  )
 
   colors = drawing.all("key").map(entry => entry.marks[0].get("fill"))
   expect Set.of(colors).size == 8
@@ -59,12 +61,14 @@ test "a dashed tag has its service's color, and an edge that shows even in gray"
   ids = List.filled_by(9, id => Size(id))
   var services = services_named(ids.map(id => "service {id}"))
   services[8].relies_on = ids[..8]
-  drawing = view(picture.draw(Plan {
-    event: "Event",
-    services,
-    safeguards: [Safeguard { name: "Guard", relies_on: [8] }],
-    causes: [RiskPath { name: "Cause", safeguards: [0] }],
-  }))
+  drawing = view(
+    picture.draw(Plan {
+      event: "Event",
+      services,
+      safeguards: [Safeguard { name: "Guard", relies_on: [8] }],
+      causes: [RiskPath { name: "Cause", safeguards: [0] }],
+    }).svg
+  )
 
   tags = drawing.all("safeguard")[0].marks.filter(mark => mark.is_dashed())
   expect tags.map(tag => tag.get("fill"))

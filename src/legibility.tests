@@ -53,7 +53,7 @@ test "an ordinary word is whole wherever it's drawn" {
   expect_legible(named)
 
   // A service is on its box, on the flag and in the key. A backup isn't on the flag.
-  drawn = view(picture.draw(named)).figures.sum(figure => figure.words().count(word))
+  drawn = view(picture.draw(named).svg).figures.sum(figure => figure.words().count(word))
   expect drawn == if part is :service { 3 } else if part is :backup { 2 } else { 1 }
 }
 
@@ -66,7 +66,7 @@ test "only the boxes or the labels that need it are widened, and only for an ord
     (Part.safeguard, "INTERNATIONALIZATIONS", "neither"),
     (Part.unused_safeguard, "TELECOMMUNICATIONS", "neither"),
   )
-  drawing = view(picture.draw(plan_naming(part, name)))
+  drawing = view(picture.draw(plan_naming(part, name)).svg)
   for (class, usual) in [("safeguard", 144), ("path", 176)] {
     outline = drawing.all(class)[0].outline()
     expect (outline.right - outline.left != usual) == (class == wider)
@@ -100,7 +100,7 @@ test "many services make room for their tags, and for many rows of the key" {
 }
 
 fn expect_legible(plan: Plan) {
-  drawing = view(picture.draw(plan))
+  drawing = view(picture.draw(plan).svg)
   paper = drawing.figures[0].marks[0]
   expect paper.area() == drawing.page
 

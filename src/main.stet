@@ -20,9 +20,10 @@ import ./report
 //   consequence: Shut in overnight
 data Options {
   plan: cli.FileOrDash?,  // the plan to draw, or else standard input
-  flagged_first: Bool,    // put the flagged paths above the others on each side of the picture
-  report: Bool,           // give text for the minutes in place of the picture
-  out: cli.FileOrDash?,   // save the result here instead of printing it
+  // put a side's flagged paths on top, unless that takes more boxes than the order listed
+  flagged_first: Bool,
+  report: Bool,          // give text for the minutes in place of the picture
+  out: cli.FileOrDash?,  // save the result here instead of printing it
 }
 
 Options is cli.Cli { plan as "PLAN", out as "-o --out FILE" }
@@ -56,8 +57,18 @@ fn run(source: Path?, out: Path?, is_report: Bool, is_flagged_first: Bool) {
   bytes = io.reader_or_stdin(source).read_all()
   if out is some(to) and holds_plan(to) { fail OutputIsPlan {} }
   parsed = parse_plan(bytes)
-  output = if is_report { report.write(parsed) } else { picture.draw(parsed, is_flagged_first) }
-  io.save_or_print(out, add => add(output))
+  if is_report {
+    io.save_or_print(out, add => add(report.write(parsed)))
+    return
+  }
+
+  drawn = picture.draw(parsed, is_flagged_first)
+  io.save_or_print(out, add => add(drawn.svg))
+  for side in drawn.held_back {
+    io.print_error(
+      "bowtie: the flagged {side.name} aren't on top, since that would take more boxes"
+    )
+  }
 }
 
 fn complain(exit_code: u8, message: Str) -> u8 {

@@ -21,7 +21,7 @@ fn with_tool(scene: fn()) {
   )
 }
 
-fn sound_picture() -> Text { picture.draw(plan_file.parse(sound)) }
+fn sound_picture() -> Text { picture.draw(plan_file.parse(sound)).svg }
 
 fn failure(exit_code: u8, message: Str) -> CommandResult {
   CommandResult { exit_code, stderr: "bowtie: {message}\n" }
@@ -403,12 +403,13 @@ fn rows_in(svg: Str) -> List<Text> {
 }
 
 // The picture is the same from a file or from standard input, and printed or saved.
-fn expect_flagged_first(text: Str, expected: Str) {
+fn expect_flagged_first(text: Str, expected: Str, stderr: Str = "") {
   write_file("plan.txt", text)
   printed = run_command("--flagged-first", input: text)
   expect printed.exit_code == 0 and rows_in(printed.stdout).join("; ") == expected
+  expect printed.stderr == stderr
   expect run_command("plan.txt --flagged-first") == printed
-  expect run_command("--flagged-first plan.txt --out new.svg") == CommandResult {}
+  expect run_command("--flagged-first plan.txt --out new.svg") == CommandResult { stderr }
   expect read_file("new.svg") == printed.stdout
 }
 
@@ -520,27 +521,6 @@ test "--flagged-first still orders a side with no flags for the fewest boxes" wi
   with_tool(() => expect_flagged_first(text, "Lock jams; Timer slips; Shutter drops"))
 }
 
-test "a flagged path is lifted even if that takes more boxes than the listed order" with scenarios {
-  text = shut_in + """
-    cause: Lock jams
-      - Exit button
-      - Crash bar
-    cause: Timer slips
-      - Exit button
-      - Help phone
-    cause: Shutter drops
-      - Help phone
-      - Patrol
-    """
-  with_tool(() => {
-    expect_flagged_first(text, "Timer slips; Lock jams; Shutter drops")
-    boxes = ["", "--flagged-first"].map(
-      option => view(run_command(option, input: text).stdout).all("safeguard").size
-    )
-    expect boxes == [4, 5]
-  })
-}
-
 const a_and_b_need_power = """
   event: A visitor is shut in
   services: power
@@ -579,10 +559,24 @@ test "a side is held back if lifting would take more boxes, and the other is sti
       - A
     """
   with_tool(() => {
-    printed = run_command("--flagged-first", input: text)
-    expect boxes_on_left(printed.stdout) == 4
-    expect printed.stderr == held_back("causes")
-    expect_flagged_first(text, "One; Two; Three; Panic; Overnight stay")
+    expect_flagged_first(text, "One; Two; Three; Panic; Overnight stay", held_back("causes"))
+    expect boxes_on_left(run_command("--flagged-first", input: text).stdout) == 4
+  })
+}
+
+test "each side that's held back gets a line, but not with the report" with scenarios {
+  sides = each(["cause"][..], ["consequence"][..], ["cause", "consequence"][..])
+  text = a_and_b_need_power
+    + sides
+      .map(kind => "{kind}: One\n- A\n- X\n{kind}: Two\n- A\n- B\n{kind}: Three\n- B\n- Y\n")
+      .join("")
+  with_tool(() => {
+    plain = run_command("", input: text)
+    expect plain.exit_code == 0 and plain.stderr == ""
+    expect run_command("--flagged-first", input: text)
+      == CommandResult { ..plain, stderr: sides.map(kind => held_back("{kind}s")).join("") }
+    expect run_command("--flagged-first --report", input: text)
+      == CommandResult { stdout: run_command("--report", input: text).stdout }
   })
 }
 

@@ -2,7 +2,7 @@
 import markup
 import ./card { Card }
 import ./flags { flagged_count, summary }
-import ./geometry { Rect }
+import ./geometry { Rect, Side }
 import ./key { draw_key }
 import ./lettering
 import ./losses { Losses }
@@ -13,7 +13,12 @@ import ./wing_picture { draw_wing }
 const margin = 44
 const gap = 16  // Between the bow tie and what's above and below it.
 
-pub fn draw(plan: Plan, is_flagged_first: Bool = false) -> Text {
+pub data Picture {
+  svg: Text,
+  held_back: List<Side>,  // The sides whose flagged paths were wanted on top, but aren't.
+}
+
+pub fn draw(plan: Plan, is_flagged_first: Bool = false) -> Picture {
   losses = Losses(plan)
   event = event_card(plan.event)
   knot_radius = (event.width.pow(2) + event.height.pow(2)).isqrt() / 2 + 14
@@ -29,13 +34,16 @@ pub fn draw(plan: Plan, is_flagged_first: Bool = false) -> Text {
   key = draw_key(losses, left, half_height, width)
 
   content = Rect { left, top, width, height: half_height + key.height - top }
-  document(plan.event, content, [
+  svg = document(plan.event, content, [
     header.draw(left, top),
     causes.markup,
     consequences.markup,
     draw_knot(event, knot_radius),
     key.markup,
   ])
+
+  held_back = [causes, consequences].filter(wing => wing.is_held_back).map(wing => wing.frame.side)
+  Picture { svg, held_back }
 }
 
 // A long event gets longer lines, so that it still suits a circle.

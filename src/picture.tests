@@ -22,7 +22,7 @@ test "each path is drawn once, and its line meets just its own boxes, in order" 
   consequences: Rows,
 ) {
   drawn = plan_of(causes, consequences)
-  drawing = view(draw(drawn))
+  drawing = view(draw(drawn).svg)
   captions = ["1 A", "2 B", "3 C", "4 D", "5 E"]
   for (sign, paths) in [(-1, drawn.causes), (1, drawn.consequences)] {
     labels = drawing.all("path").filter(label => label.outline().left.sign() == sign)
@@ -50,7 +50,7 @@ test "each path is drawn once, and its line meets just its own boxes, in order" 
 }
 
 test "nothing overlaps, or leaves the page" (causes: Rows, consequences: Rows) {
-  drawing = view(draw(plan_of(causes, consequences)))
+  drawing = view(draw(plan_of(causes, consequences)).svg)
   expect drawing.figures[0].outline() == drawing.page
   areas = (drawing.all("path") + drawing.all("safeguard")).map(figure => figure.outline())
   for at, area in areas {
@@ -73,7 +73,7 @@ test "a path is drawn flagged just when losing a service leaves it no safeguard"
     }
   }
 
-  labels = view(draw(drawn)).all("path")
+  labels = view(draw(drawn).svg).all("path")
   for at, row in rows {
     var fatal = List<Text>()
     for lost, service in drawn.services {
@@ -100,7 +100,7 @@ test "a path is drawn flagged just when losing a service leaves it no safeguard"
 test "a box has a tag, in the service's color, for each thing that it relies on" {
   var drawn = Plan { ..plan_of([[0]], []), services: services_named(["power", "phone", "staff"]) }
   drawn.safeguards[0].relies_on = [0, 2]
-  [box] = view(draw(drawn)).all("safeguard") else panic("there's one box")
+  [box] = view(draw(drawn).svg).all("safeguard") else panic("there's one box")
   expect box.words() == "1 A power staff"
   expect box.all("rect")[2..].map(tag => tag.get("fill"))
     == [palette.of_service(0), palette.of_service(2)]
@@ -113,7 +113,7 @@ test "each \"any of\" line has a frame of its own, around just its tags" {
   }
 
   drawn.safeguards[0] = Safeguard { name: "A", relies_on: [0], any_of: [[1, 2, 3], [4, 5]] }
-  [box] = view(draw(drawn)).all("safeguard") else panic("there's one box")
+  [box] = view(draw(drawn).svg).all("safeguard") else panic("there's one box")
   groups = box.marks.filter(mark => mark.is_frame()).map(frame => Figure {
     class: "group",
     marks: box.marks.filter(mark => frame.area().surrounds(mark.area())),
@@ -138,7 +138,7 @@ test "a box's dashed tags are just its indirect losses, and the key explains the
   seed: u32,
 ) {
   drawn = plan_from(seed)
-  drawing = view(draw(drawn))
+  drawing = view(draw(drawn).svg)
   boxes = drawing.all("safeguard")
   for box in boxes {
     number = box.all("text")[0].text.to_int() else panic("a box starts with its number")
@@ -154,7 +154,7 @@ test "a service that its own backup needs is in its group, and has a dashed tag 
   var drawn = Plan { ..plan_of([[0]], []), services: services_named(["mains", "charger"]) }
   drawn.services[1].relies_on = [0]
   drawn.safeguards[0].any_of = [[0, 1]]
-  [box] = view(draw(drawn)).all("safeguard") else panic("there's one box")
+  [box] = view(draw(drawn).svg).all("safeguard") else panic("there's one box")
   expect box.words() == "1 A mains or charger mains" and dashed_tags(box) == ["mains"]
 }
 
@@ -167,7 +167,7 @@ test "the header counts the flags, and the key says what each lost service would
   drawn.safeguards[0].relies_on = [0]
   drawn.safeguards[1].relies_on = [0]
   drawn.safeguards[2].relies_on = [1]
-  svg = draw(drawn)
+  svg = draw(drawn).svg
   expect svg.contains(">3 of 5 paths flagged<")
   expect view(svg).all("key").map(entry => entry.words()) == [
     "power Losing it disables safeguards 1, 2 and leaves 2 paths unprotected",
@@ -177,10 +177,12 @@ test "the header counts the flags, and the key says what each lost service would
   ]
 }
 
-test "a side with no paths says so" { expect draw(plan_of([[0]], [])).count(">None listed<") == 1 }
+test "a side with no paths says so" {
+  expect draw(plan_of([[0]], [])).svg.count(">None listed<") == 1
+}
 
 test "the title and the event are shown, without anything that would break the XML" {
-  svg = draw(Plan { title: "Q&A\u{1}", event: "</title>" })
+  svg = draw(Plan { title: "Q&A\u{1}", event: "</title>" }).svg
   expect svg.contains(">Q&amp;A\u{fffd}</text>")
   expect view(svg).all("event").map(knot => knot.words()) == ["</title>"]
   expect svg.count("</title>") == 1
@@ -274,7 +276,7 @@ test "each path of a whole plan shows its warning, and meets its numbered and ta
   seed: u32,
 ) {
   drawn = plan_from(seed)
-  drawing = view(draw(drawn, is_flagged_first: each(false, true)))
+  drawing = view(draw(drawn, is_flagged_first: each(false, true)).svg)
   for (sign, paths) in [(-1, drawn.causes), (1, drawn.consequences)] {
     labels = on_side(drawing.all("path"), sign)
     boxes = on_side(drawing.all("safeguard"), sign).sorted_by(box => box.outline().left)
@@ -309,7 +311,7 @@ test "neighbors in the picture share all the boxes that they can, and no fewer t
   seed: u32,
 ) {
   drawn = plan_from(seed)
-  drawing = view(draw(drawn, is_flagged_first: each(false, true)))
+  drawing = view(draw(drawn, is_flagged_first: each(false, true)).svg)
   for (sign, paths) in [(-1, drawn.causes), (1, drawn.consequences)] {
     rows = rows_on_side(drawing, sign, paths)
     expect rows.size == paths.size
@@ -346,26 +348,37 @@ test "with any options, a side takes no more boxes than as listed, even if that'
   seed: u32,
 ) {
   drawn = well_listed_plan_from(seed)
-  boxes = view(draw(drawn, is_flagged_first: each(false, true))).all("safeguard")
+  boxes = view(draw(drawn, is_flagged_first: each(false, true)).svg).all("safeguard")
   for (sign, paths) in [(-1, drawn.causes), (1, drawn.consequences)] {
     expect on_side(boxes, sign).size
       <= paths.sum(path => path.safeguards.size) - shared_by_neighbors(paths)
   }
 }
 
-test "with the flagged paths first, none is below an unflagged one, and neighbors still share" (
-  seed: u32,
-) {
-  drawn = plan_from(seed)
-  drawing = view(draw(drawn, is_flagged_first: true))
-  for (sign, paths) in [(-1, drawn.causes), (1, drawn.consequences)] {
-    rows = rows_on_side(drawing, sign, paths)
+test "the flagged paths are lifted, or else the side is held back and looks as it did" (seed: u32) {
+  drawn = each(plan_from(seed), well_listed_plan_from(seed))
+  picture = draw(drawn, is_flagged_first: true)
+  (drawing, plain) = (view(picture.svg), view(draw(drawn).svg))
+  for (side, paths) in [(Side.causes, drawn.causes), (Side.consequences, drawn.consequences)] {
+    rows = rows_on_side(drawing, side.sign, paths)
     lifted = paths.sorted_by(path => warning_for(drawn, path).is_empty())
-    expect rows.map(path => warning_for(drawn, path).is_empty())
+    are_on_top = rows.map(path => warning_for(drawn, path).is_empty())
       == lifted.map(path => warning_for(drawn, path).is_empty())
-    saved = paths.sum(path => path.safeguards.size) - on_side(drawing.all("safeguard"), sign).size
-    expect saved == shared_by_neighbors(rows)
-    expect rows == lifted or saved > shared_by_neighbors(lifted)
+    expect picture.held_back.has(side) == not are_on_top
+
+    // ordering.tests shows that this search finds the best order that it should.
+    best = ordering.arrange(lifted, paths.count(path => not warning_for(drawn, path).is_empty()))
+    if shared_by_neighbors(best) < shared_by_neighbors(paths) {
+      for class in ["path", "safeguard"] {
+        expect on_side(drawing.all(class), side.sign) == on_side(plain.all(class), side.sign)
+      }
+    } else {
+      expect are_on_top and rows == best
+      boxes = on_side(drawing.all("safeguard"), side.sign)
+      saved = paths.sum(path => path.safeguards.size) - boxes.size
+      expect saved == shared_by_neighbors(rows)
+      expect rows == lifted or saved > shared_by_neighbors(lifted)
+    }
   }
 }
 
@@ -383,7 +396,7 @@ test "there's no heading, gap or line between the flagged paths and the others" 
 
 test "the header, the event, the captions and the key of a whole plan say what's so" (seed: u32) {
   drawn = plan_from(seed)
-  drawing = view(draw(drawn, is_flagged_first: each(false, true)))
+  drawing = view(draw(drawn, is_flagged_first: each(false, true)).svg)
   expect drawing.all("key").map(entry => squeezed(entry.words()))
     == key_words(drawn).map(entry => squeezed(entry))
   expect drawing.all("event").map(knot => squeezed(knot.words())) == [squeezed(drawn.event)]
@@ -413,6 +426,6 @@ test "every box is drawn with its own number, even past a thousand" {
     causes: [RiskPath { name: "Cause", safeguards: ids }],
   }
 
-  boxes = view(draw(drawn)).all("safeguard").sorted_by(box => box.outline().left)
+  boxes = view(draw(drawn).svg).all("safeguard").sorted_by(box => box.outline().left)
   expect boxes.map(box => box.words()) == ids.map(id => "{id + 1} G{id}")
 }

@@ -57,7 +57,7 @@ fn squeezed(figure: Figure) -> Text { figure.words().replace(" ", "") }
 
 test "the report says just what the picture's header, flags and key do" (seed: u32) {
   sample = plan_from(seed)
-  drawing = view(picture.draw(sample))
+  drawing = view(picture.draw(sample).svg)
   lines = write(sample).lines().map(line => in_picture_words(line))
   key_start = lines.size - sample.services.size
   expect (sample.title else "").replace(" ", "") + lines[0] == squeezed(drawing.figures[1])

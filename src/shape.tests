@@ -6,7 +6,7 @@ import ./viewer { Figure, Point, view }
 test "each line runs level from its label past every box, and then bends in to the event" (
   seed: u32,
 ) {
-  drawing = view(picture.draw(plan_from(seed)))
+  drawing = view(picture.draw(plan_from(seed)).svg)
   [knot] = drawing.all("event") else panic("there's one event")
   circle = knot.all("circle")[0]
   expect circle.origin == Point { x: 0, y: 0 }
@@ -40,7 +40,7 @@ test "each line runs level from its label past every box, and then bends in to t
 test "the cloth is painted first, then the lines, then the boxes and the knot over them" (
   seed: u32,
 ) {
-  figures = view(picture.draw(plan_from(seed))).figures
+  figures = view(picture.draw(plan_from(seed)).svg).figures
   for sign in [-1, 1] {
     var layers = List<Int>()
     for figure in figures {
@@ -60,7 +60,7 @@ test "the cloth is painted first, then the lines, then the boxes and the knot ov
 test "each side's cloth flares out from the knot, and lies under its lines, labels and boxes" (
   seed: u32,
 ) {
-  drawing = view(picture.draw(plan_from(seed)))
+  drawing = view(picture.draw(plan_from(seed)).svg)
   radius = drawing.all("event")[0].all("circle")[0].number("r")
   cloths = drawing.figures.filter(is_cloth)
   expect cloths.map(side_of) == [-1, 1]

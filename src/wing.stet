@@ -65,7 +65,13 @@ pub fn Wing.new(paths: [RiskPath], top_count: Size = 0) -> Wing {
   claim is_permutation(result.rows[..top_count], paths[..top_count])
   claim is_permutation(result.rows[top_count..], paths[top_count..])
 
-  rows = ordering.arrange(paths, top_count)
+  Wing.in_order(ordering.arrange(paths, top_count))
+}
+
+// Leaves the paths in the given order.
+pub fn Wing.in_order(take rows: List<RiskPath>) -> Wing {
+  claim result.rows == rows
+
   chosen = columns.assign(rows)
   grid = List.filled_by(rows.size, row => spread(rows[row].safeguards, chosen[row]))
   Wing { rows, spans: spans_of(grid), grid }

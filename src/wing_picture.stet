@@ -6,14 +6,18 @@ import ./geometry { Frame, Rect, Side, Widths }
 import ./lettering { Style }
 import ./losses { Losses }
 import ./palette
-import ./plan { RiskPath, SafeguardId, number_of }
+import ./plan { Plan, RiskPath, SafeguardId, number_of }
 import ./wing { Wing }
 
 const padding = 10
 const band_height = 20  // The dark top of a box, which has its number.
 const min_row_height = 52
 
-pub data WingPicture { frame: Frame, markup: Html }
+pub data WingPicture {
+  frame: Frame,
+  markup: Html,
+  is_held_back: Bool,  // Its flagged paths were wanted on top, but that would take more boxes.
+}
 
 pub fn draw_wing(
   losses: Losses,
@@ -41,21 +45,45 @@ pub fn draw_wing(
     markup.add(draw_box(losses, span.safeguard, frame.box(span), trim))
   }
 
-  WingPicture { frame, markup }
+  is_held_back = is_flagged_first and not are_flagged_first(wing.rows, losses)
+  WingPicture { frame, markup, is_held_back }
 }
 
 fn flagged_first_wing(losses: Losses, paths: [RiskPath]) -> Wing {
   // Each path still has one row, with just the safeguards that it had.
   claim is_permutation(result.rows, paths)
 
-  // Going down from the top, nobody misses a flag by stopping at the first unflagged path.
-  claim every lower in 0..result.rows.size {
+  // The flagged paths are on top, unless that takes more boxes than the listed order.
+  claim if lifted_wing(losses, paths).spans.size <= Wing.in_order(paths).spans.size {
+    hides_no_flag(result.rows, losses.plan)
+  }
+
+  // The option never costs a box over the listed order: if it would, it changes nothing.
+  claim result.spans.size <= Wing.in_order(paths).spans.size or result == Wing(paths)
+
+  lifted = lifted_wing(losses, paths)
+  if lifted.spans.size <= Wing.in_order(paths).spans.size { lifted } else { Wing(paths) }
+}
+
+// Going down from the top, nobody misses a flag by stopping at the first unflagged path.
+spec fn hides_no_flag(rows: [RiskPath], plan: Plan) -> Bool {
+  every lower in 0..rows.size {
     every upper in 0..lower {
-      if flags.is_weak(result.rows[lower], losses.plan) {
-        flags.is_weak(result.rows[upper], losses.plan)
-      }
+      if flags.is_weak(rows[lower], plan) { flags.is_weak(rows[upper], plan) }
     }
   }
+}
+
+fn are_flagged_first(rows: [RiskPath], losses: Losses) -> Bool {
+  claim result == hides_no_flag(rows, losses.plan)
+
+  rows.map(path => not flags.is_flagged(path, losses)).is_sorted()
+}
+
+// The best layout that's found with the flagged paths on top.
+fn lifted_wing(losses: Losses, paths: [RiskPath]) -> Wing {
+  claim is_permutation(result.rows, paths)
+  claim hides_no_flag(result.rows, losses.plan)
 
   flagged = paths.filter(path => flags.is_flagged(path, losses))
   others = paths.filter(path => not flags.is_flagged(path, losses))

@@ -37,6 +37,7 @@ expect_text err 'no such file or folder'
 expect_exit 0 "$PROGRAM" --help
 expect_text out usage
 expect_text out --flagged-first
+expect_text out 'more boxes'
 
 # Pipes and devices are written to without being searched for a plan.
 printf 'event: Flood\n' > plan
