@@ -71,6 +71,10 @@ pub fn all_chars() -> List<Char> {
 }
 
 fn advance(char: Char, is_bold: Bool) -> Int {
+  // These aren't from the font. Direction codes have no width, and the rest get a generous guess.
+  if char is '\u{200e}' | '\u{202a}'..='\u{202e}' { return 0 }
+  if char is 'א'..='ת' | 'ء'..='ي' { return 850 }
+
   found = if is_bold {
     bold.get(Int(char) - 32) else other_bold.get(char)
   } else {

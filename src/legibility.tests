@@ -40,6 +40,11 @@ test "a very long name makes room for itself, whatever it names" {
   expect_legible(plan_naming(each(Part.all), long))
 }
 
+test "a Hebrew or Arabic name stays inside its box, whatever it names" {
+  name = each("תקלה במערכת UPS בזמן הפסקת חשמל", "عطل في UPS أثناء انقطاع الكهرباء", "ש".repeat(90))
+  expect_legible(plan_naming(each(Part.all), name))
+}
+
 test "an ordinary word is whole wherever it's drawn" {
   word = each(
     "Contamination",
