@@ -1,7 +1,9 @@
 # Notes
 
 ## Open questions
-None.
+- **May the widths of Arabic letters grow, in any name?** They're estimated. The real words that
+  were tried fit with room to spare, but a long run of ش can reach past its box's edge, against rule
+  10. A wider estimate would also change pictures whose names start in Latin, which had to stay.
 
 ## Rules that must always hold
 1. A path is flagged if it has no safeguards, or if one lost service would disable them all, however
@@ -55,6 +57,9 @@ None.
   or Korean. Up to three signs after it, such as a hyphen or a comma, stay with it, as do up to
   three opening quotes or brackets. Anything else that's too wide is cut where the line is full.
 - If an ordinary word wouldn't fit, the event grows wider, or all that side's boxes or labels do.
+- A Hebrew or Arabic name's lines are aligned like any other's, and tags still run from the left.
+  Digits, signs and modifier letters don't count as a name's first letter. Such a name is drawn
+  without any embedding, override or isolate codes that were pasted with it.
 - A `relies on` line of either kind can't go below `services:`. An `any of` line may repeat a name,
   so long as it has two different ones.
 - A loop is a mistake even if no safeguard relies on it. Its message starts from the loop's first

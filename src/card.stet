@@ -1,5 +1,6 @@
 // Text and tags that are stacked in a column, so that its height is known before it's placed.
 import markup
+import ./direction
 import ./lettering { Style }
 import ./palette
 import ./plan { Plan, ServiceId }
@@ -25,10 +26,16 @@ pub fn Card.new(width: Int, alignment: Alignment = :left) -> Card {
   Card { width, needed_width: width, alignment }
 }
 
+// Adds one name, or English text that has none.
 pub fn Card.add_text(edit self, text: Str, style: Style, color: Str) {
+  @add_sentence([text], style, color)
+}
+
+// Each name has to be a part by itself, since it has its own direction.
+pub fn Card.add_sentence(edit self, parts: [Str], style: Style, color: Str) {
   if @height > 0 { @height += paragraph_gap }
   x = if @alignment is :center { @width / 2 } else { 0 }
-  lines = @wrap(text, style)
+  lines = @wrap(parts, style)
   @parts.push(paragraph(lines, x, @height, style, color))
   @height += lines.size * style.line_height()
 }
@@ -78,7 +85,7 @@ fn Card.add_items(edit self, items: [Item]) {
   var left = 0, top = @height + tag_gap
   for item in items {
     padding = if item.look is :word { 0 } else { tag_padding }
-    lines = @wrap(item.text, :small, padding)
+    lines = @wrap([item.text], :small, padding)
     width = (lines.map(line => Style.small.width_of(line)).max() else 0) + 2 * padding
     height = lines.size * Style.small.line_height() + 3
     if left + width > @width {
@@ -104,10 +111,10 @@ fn Look.draw(self, left: Int, top: Int, width: Int, height: Int) -> Html {
   "<g stroke='{palette.ink}' stroke-dasharray='4 2'>{shape}</g>"
 }
 
-fn Card.wrap(edit self, text: Str, style: Style, padding: Int = 0) -> List<Text> {
-  room = @width - 2 * padding
+fn Card.wrap(edit self, parts: [Str], style: Style, padding: Int = 0) -> List<Text> {
+  (text, room) = (parts.join(""), @width - 2 * padding)
   @needed_width = max(@needed_width, style.width_for_words(text, room) + 2 * padding)
-  style.wrap(text, room)
+  direction.mark_lines(parts, style.wrap(text, room))
 }
 
 pub fn Card.draw(self, left: Int, top: Int) -> Html {

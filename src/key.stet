@@ -63,8 +63,13 @@ fn service_entry(
   if downed.is_empty() {
     card.add_text("Losing it disables {disabled}", :body, palette.ink)
   } else {
-    names = downed.map(id => plan.services[id].name).join(", ")
-    card.add_text("Losing it takes down {names}", :body, palette.ink)
+    var parts = List<Str>()
+    for id in downed {
+      parts.push(if parts.is_empty() { "Losing it takes down " } else { ", " })
+      parts.push(plan.services[id].name)
+    }
+
+    card.add_sentence(parts, :body, palette.ink)
     card.add_text("and disables {disabled}", :body, palette.ink)
   }
 
@@ -96,7 +101,7 @@ fn unused_entry(plan: Plan, used: Set<SafeguardId>) -> Card {
   card.add_text("On no path", :name, palette.ink)
   for id, safeguard in plan.safeguards {
     if not used.has(id) {
-      card.add_text("{number_of(id)}. {safeguard.name}", :body, palette.ink)
+      card.add_sentence(["{number_of(id)}. ", safeguard.name], :body, palette.ink)
     }
   }
 

@@ -1,6 +1,7 @@
 // Puts the whole picture together as an SVG document.
 import markup
 import ./card { Card }
+import ./direction
 import ./flags { flagged_count, summary }
 import ./geometry { Rect, Side }
 import ./key { draw_key }
@@ -75,7 +76,7 @@ fn document(event: Str, content: Rect, parts: [Html]) -> Text {
   svg: Html = """
     <svg xmlns='http://www.w3.org/2000/svg' viewBox='{left} {top} {width} {height}'
       width='{width}' height='{height}' font-family='{lettering.font_family}'>
-    <title>Bow tie risk diagram: {event}</title>
+    <title>Bow tie risk diagram: {direction.mark(event)}</title>
     <rect x='{left}' y='{top}' width='{width}' height='{height}' fill='{palette.paper}'/>
     {Html.join(parts)}</svg>
 
