@@ -12,12 +12,13 @@ despite any backups.
     tmp/main examples/library.txt --flagged-first --out tmp/meeting.svg
     tmp/main examples/plant.txt --report
 
-It exits with 1 for a mistake in the plan, and with 2 for a wrong option or a file that it can't use.
+It exits with 1 for a mistake in the plan, and with 2 for a wrong option or a file that it can't
+use.
 
-`--out` never overwrites a plan, and exits with 2 instead. A plan is recognized by its contents: it's
-any ordinary file with a line that starts with `event:`, in any case and however it's indented. That
-holds even if the file has mistakes, or was saved as Latin-1 or UTF-16. Other files are replaced,
-such as saved pictures and reports, and pipes and devices are just written to.
+`--out` never overwrites a plan, and exits with 2 instead. A plan is recognized by its contents:
+it's any ordinary file with a line that starts with `event:`, in any case and however it's indented.
+That holds even if the file has mistakes, or was saved as Latin-1 or UTF-16. Other files are
+replaced, such as saved pictures and reports, and pipes and devices are just written to.
 
 ## Writing a plan
 
@@ -72,6 +73,13 @@ itself, even through others or as a backup.
 A box shows each `any of` line as a framed group of tags. A dashed tag is a service whose loss would
 disable the box, though it isn't on its `relies on:` lines. examples/plant.txt has both.
 
+### Hebrew and Arabic
+
+A name's first letter decides its direction. If that's Hebrew or Arabic, the name is drawn from
+right to left on every line, even with Latin words in it. Any other name runs from left to right,
+and so do the key's English sentences around the names. The report is plain text, with no direction
+marked.
+
 ## Flagged paths first
 
 `--flagged-first` puts the flagged causes above the other causes, and the flagged consequences above
@@ -102,7 +110,8 @@ consequences, and what losing each service would do.
 ## Limits
 
 - The widths of characters that Arial lacks are estimated, so a long run of very wide ones, such as
-  ⟶, may spill out of its box.
+  ⟶, may spill out of its box. Those of Hebrew and Arabic letters are estimated too, which suits
+  real words, but not a long run of ش.
 - A word of more than 20 letters may be cut in two.
 - More than 16 related paths get a good order, which may not be the best.
 - Each loss lists all that it takes down, so the output and the memory grow with the square of a
@@ -115,11 +124,12 @@ The proofs cover one stage at a time, in every run that finishes. Below each is 
   list, in that order. Each path has all the safeguards listed below it, in order. Each safeguard
   and each `service:` relies on just the services listed below it, with a group for each `any of`
   line. Every name that's used matches a declared one, no two services or two safeguards have names
-  that match, and the services have no loop.
-  - Splitting the text into lines, skipping comments and finding each line's keyword are only
-    tested. So are the title, the event, the names on `services:` lines, the services' order, which
-    spellings count as a match, that a group's services differ, the messages, and that a correct
-    plan is accepted.
+  that match, and the services have no loop. No line reaches past a commented-out heading to join
+  the one above.
+  - Splitting the text into lines, skipping comments, telling which of those are headings and
+    finding each line's keyword are only tested. So are the title, the event, the names on
+    `services:` lines, the services' order, which spellings count as a match, that a group's
+    services differ, the messages, and that a correct plan is accepted.
 - **Losses.** Each loss takes down exactly the services, and disables exactly the safeguards, that
   would fail if it spread one step at a time, for however long. Whatever is said to keep working
   still has all that it relies on, and one service of each group.
@@ -145,6 +155,9 @@ The proofs cover one stage at a time, in every run that finishes. Below each is 
   the lines bend. A row is tall enough for the measured height of its label and of each box.
   - Keeping the two sides clear of each other and of the event is only tested. So are measuring the
     words, and drawing the boxes, words and lines in their places.
+- **Saving.** Nothing is saved to `--out` until a look at it has found no plan there.
+  - Recognizing a plan is only tested. One that another program puts there after that look, while
+    the picture is being drawn, isn't seen.
 
 Only tested:
 - That each stage's answer reaches the next, and all of the SVG. The tests read the pictures of
@@ -155,18 +168,18 @@ Only tested:
     common Latin, Greek and Cyrillic letters and signs by Arial's real widths. For other
     characters and fonts the widths are only estimated.
   - an ordinary word is whole wherever it's drawn, on a set of long ones
+  - Hebrew and Arabic names read from right to left, by a model of how a browser orders a line
 - The report. On generated plans, it's compared with a plain model, and with what the picture says.
 - The order of the paths, with and without `--flagged-first`. Paths are related if they share
   safeguards, directly or through others.
   - A side takes the fewest boxes possible if no group of related paths has more than 16. The tests
     compare that with trying every order of up to 6 paths, and with a second exact search on 7 to 10
     paths and on one plan of 16.
-  - With a larger group, the side as a whole takes no more boxes than the order that you gave, though
-    that group may. That holds with the option too.
+  - With a larger group, the side as a whole takes no more boxes than the order that you gave,
+    though that group may. That holds with the option too.
 - That `--flagged-first` leaves the flags, the boxes along each path, the header and the key as
   they were.
-- Saving the picture or the report, keeping it from overwriting the plan, and that a run finishes
-  promptly and without a panic.
+- Saving the picture or the report, and that a run finishes promptly and without a panic.
 
 Checked on every run, where a failure would stop the program:
 - Indexes and arithmetic that aren't proved safe.
