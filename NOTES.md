@@ -74,4 +74,5 @@
 - Flags don't change the exit code.
 - `--out` replaces its file all at once, and may not name the same file as PLAN, even one with no
   `event:` line. A file that can't be read isn't replaced, since it might be a plan.
+- `--out` also takes a file for a plan if its `event:` has a space before the colon.
 - If `--out` names a plan, that's reported before any mistake in the plan that's being drawn.

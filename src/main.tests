@@ -161,7 +161,7 @@ test "a file is kept just if it has an event's line, whatever is drawn and howev
 ) with scenarios {
   var rng = random.new(seed)
   event_line = one_of(edit rng, ["", "  ", "\t", "\u{a0}"])
-    + one_of(edit rng, ["event:", "Event:", "EVENT:"])
+    + one_of(edit rng, ["event:", "Event:", "EVENT:", "event :"])
     + one_of(edit rng, [" Flood", "Flood", " Café", ""])
   (kept, replaced) = (file_with(event_line, edit rng), file_with("", edit rng))
   options = one_of(edit rng, ["", "--report", "--flagged-first"])

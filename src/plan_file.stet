@@ -247,12 +247,13 @@ fn read_line(number: Int, written: Str) -> Line? {
 // that isn't UTF-8.
 pub fn has_event_line(bytes: [u8]) -> Bool {
   split_lines(bytes.utf8_lossy().replace("\u{0}", "")).any(line => {
-    (_, text) = unicode.split_prefix_where(
-      line,
-      char => char.is_space() or unicode.is_default_ignorable(char) or char == '\u{fffd}',
-    )
-    keyword_of(text) is some(:event)
+    (start, some(_)) = line.cut(':') else return false
+    unicode.trim_where(start, is_padding).equals_no_case_ascii(Keyword.event.name)
   })
+}
+
+fn is_padding(char: Char) -> Bool {
+  char.is_space() or unicode.is_default_ignorable(char) or char == '\u{fffd}'
 }
 
 fn entries_of(entries: [Entry], keyword: Keyword) -> List<Entry> {
