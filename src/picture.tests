@@ -6,7 +6,7 @@ import ./samples {
   Rows, ids_of, one_of, others_down, paths_of, plan_from, services_named, shared_by_neighbors,
   would_disable,
 }
-import ./viewer { Drawing, Figure, view }
+import ./viewer { Drawing, Figure, Mark, view }
 
 fn plan_of(causes: Rows, consequences: Rows) -> Plan {
   Plan {
@@ -355,6 +355,19 @@ test "with any options, a side takes no more boxes than as listed, even if that'
   }
 }
 
+// A side's paths and boxes, without the page's size, which depends on the other side too.
+fn marks_on_side(drawing: Drawing, sign: Int) -> List<Mark> {
+  figures = on_side(drawing.all("path") + drawing.all("safeguard"), sign)
+  var marks = figures.flat_map(figure => figure.marks)
+  for edit mark in marks {
+    mark.attributes.retain((name, _) => {
+      name != "viewBox" and (mark.tag == "rect" or name is not "width" | "height")
+    })
+  }
+
+  marks
+}
+
 test "the flagged paths are lifted, or else the side is held back and looks as it did" (seed: u32) {
   drawn = each(plan_from(seed), well_listed_plan_from(seed))
   picture = draw(drawn, is_flagged_first: true)
@@ -369,9 +382,7 @@ test "the flagged paths are lifted, or else the side is held back and looks as i
     // ordering.tests shows that this search finds the best order that it should.
     best = ordering.arrange(lifted, paths.count(path => not warning_for(drawn, path).is_empty()))
     if shared_by_neighbors(best) < shared_by_neighbors(paths) {
-      for class in ["path", "safeguard"] {
-        expect on_side(drawing.all(class), side.sign) == on_side(plain.all(class), side.sign)
-      }
+      expect marks_on_side(drawing, side.sign) == marks_on_side(plain, side.sign)
     } else {
       expect are_on_top and rows == best
       boxes = on_side(drawing.all("safeguard"), side.sign)
