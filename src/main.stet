@@ -53,6 +53,8 @@ fn run(source: Path?, out: Path?, is_report: Bool, is_flagged_first: Bool) {
     if target is some(path) { holds_plan(path) returned false }
   }
 
+  claim never uses files except [files.read, io.save_or_print]
+
   if source is some(from) and out is some(to) and io.is_same_file(from, to) { fail OutputIsPlan {} }
   bytes = io.reader_or_stdin(source).read_all()
   if out is some(to) and holds_plan(to) { fail OutputIsPlan {} }
