@@ -37,14 +37,15 @@ pub fn flag_for(path: RiskPath, losses: Losses) -> Flag? {
 }
 
 pub fn flagged_count(losses: Losses) -> Int {
-  claim result
-    == (losses.plan.causes + losses.plan.consequences).count(path => is_weak(path, losses.plan))
+  claim result == (losses.plan.causes + losses.plan.consequences).count(
+    path => should_be_flagged(path, losses.plan)
+  )
 
   losses.plan.paths().count(path => is_flagged(path, losses))
 }
 
 pub fn is_flagged(path: RiskPath, losses: Losses) -> Bool {
-  claim result == is_weak(path, losses.plan)
+  claim result == should_be_flagged(path, losses.plan)
 
   flag_for(path, losses) is not none
 }
@@ -55,7 +56,7 @@ pub fn summary(losses: Losses) -> Text {
   "{flagged_count(losses).with_commas()} of {paths} flagged"
 }
 
-pub spec fn is_weak(path: RiskPath, plan: Plan) -> Bool {
+pub spec fn should_be_flagged(path: RiskPath, plan: Plan) -> Bool {
   path.safeguards.size == 0 or any lost: ServiceId { all_rely_on(path, plan, lost) }
 }
 

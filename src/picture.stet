@@ -2,13 +2,15 @@
 import markup
 import ./card { Card }
 import ./direction
+import ./flagged_first { Layout }
 import ./flags { flagged_count, summary }
 import ./geometry { Rect, Side }
 import ./key { draw_key }
 import ./lettering
 import ./losses { Losses }
 import ./palette
-import ./plan { Plan }
+import ./plan { Plan, RiskPath }
+import ./wing { Wing }
 import ./wing_picture { draw_wing }
 
 const margin = 44
@@ -23,8 +25,10 @@ pub fn draw(plan: Plan, is_flagged_first: Bool = false) -> Picture {
   losses = Losses(plan)
   event = event_card(plan.event)
   knot_radius = (event.width.pow(2) + event.height.pow(2)).isqrt() / 2 + 14
-  causes = draw_wing(losses, :causes, knot_radius, is_flagged_first)
-  consequences = draw_wing(losses, :consequences, knot_radius, is_flagged_first)
+  cause_layout = layout_for(losses, plan.causes, is_flagged_first)
+  consequence_layout = layout_for(losses, plan.consequences, is_flagged_first)
+  causes = draw_wing(losses, cause_layout.wing, :causes, knot_radius)
+  consequences = draw_wing(losses, consequence_layout.wing, :consequences, knot_radius)
 
   left = causes.frame.outer_x()
   width = consequences.frame.outer_x() - left
@@ -43,8 +47,14 @@ pub fn draw(plan: Plan, is_flagged_first: Bool = false) -> Picture {
     key.markup,
   ])
 
-  held_back = [causes, consequences].filter(wing => wing.is_held_back).map(wing => wing.frame.side)
+  var held_back = List<Side>()
+  if cause_layout.is_held_back { held_back.push(:causes) }
+  if consequence_layout.is_held_back { held_back.push(:consequences) }
   Picture { svg, held_back }
+}
+
+fn layout_for(losses: Losses, paths: [RiskPath], is_flagged_first: Bool) -> Layout {
+  if is_flagged_first { flagged_first.lay_out(losses, paths) } else { Layout { wing: Wing(paths) } }
 }
 
 // A long event gets longer lines, so that it still suits a circle.

@@ -1,7 +1,7 @@
 // These tests read the SVG back, and judge it by what someone who looked at it would see.
 import random { Rng }
 import ./ordering
-import ./plan { RiskPath, Safeguard }
+import ./plan { Safeguard }
 import ./samples {
   Rows, ids_of, one_of, others_down, paths_of, plan_from, services_named, shared_by_neighbors,
   would_disable,

@@ -1,93 +1,39 @@
 // Draws one side of the bow tie: its cloth, its paths and the boxes across them.
 import markup
 import ./card { Card }
-import ./flags { flag_for }
+import ./flags { flag_for, is_flagged }
 import ./geometry { Frame, Rect, Side, Widths }
 import ./lettering { Style }
 import ./losses { Losses }
 import ./palette
-import ./plan { Plan, RiskPath, SafeguardId, number_of }
+import ./plan { RiskPath, SafeguardId, number_of }
 import ./wing { Wing }
 
 const padding = 10
 const band_height = 20  // The dark top of a box, which has its number.
 const min_row_height = 52
 
-pub data WingPicture {
-  frame: Frame,
-  markup: Html,
-  is_held_back: Bool,  // Its flagged paths were wanted on top, but that would take more boxes.
-}
+pub data WingPicture { frame: Frame, markup: Html }
 
-pub fn draw_wing(
-  losses: Losses,
-  side: Side,
-  knot_radius: Int,
-  is_flagged_first: Bool,
-) -> WingPicture {
-  plan = losses.plan
-  (paths, caption, cloth, trim) = match side {
-    :causes => (plan.causes, "Causes", palette.cause_cloth, palette.cause_trim)
-    :consequences =>
-      (plan.consequences, "Consequences", palette.consequence_cloth, palette.consequence_trim)
+pub fn draw_wing(losses: Losses, wing: Wing, side: Side, knot_radius: Int) -> WingPicture {
+  (caption, cloth, trim) = match side {
+    :causes => ("Causes", palette.cause_cloth, palette.cause_trim)
+    :consequences => ("Consequences", palette.consequence_cloth, palette.consequence_trim)
   }
 
-  wing = if is_flagged_first { flagged_first_wing(losses, paths) } else { Wing(paths) }
   widths = widths_for(losses, wing)
   row_heights = wing.rows.map(path => row_height(losses, path, widths))
   frame = Frame(side, row_heights, wing.column_count(), knot_radius, widths)
 
   var markup = draw_cloth(frame, cloth)
   markup.add(draw_note(caption, :heading, frame, -frame.inner_reach() - padding, trim))
-  if paths.is_empty() { markup.add(draw_note("None listed", :body, frame, 0, trim)) }
+  if wing.rows.is_empty() { markup.add(draw_note("None listed", :body, frame, 0, trim)) }
   for row, path in wing.rows { markup.add(draw_path(losses, path, frame, row, trim)) }
   for span in wing.spans {
     markup.add(draw_box(losses, span.safeguard, frame.box(span), trim))
   }
 
-  is_held_back = is_flagged_first and not are_flagged_first(wing.rows, losses)
-  WingPicture { frame, markup, is_held_back }
-}
-
-fn flagged_first_wing(losses: Losses, paths: [RiskPath]) -> Wing {
-  // Each path still has one row, with just the safeguards that it had.
-  claim is_permutation(result.rows, paths)
-
-  // The flagged paths are on top, unless that takes more boxes than the listed order.
-  claim if lifted_wing(losses, paths).spans.size <= Wing.in_order(paths).spans.size {
-    hides_no_flag(result.rows, losses.plan)
-  }
-
-  // The option never costs a box over the listed order: if it would, it changes nothing.
-  claim result.spans.size <= Wing.in_order(paths).spans.size or result == Wing(paths)
-
-  lifted = lifted_wing(losses, paths)
-  if lifted.spans.size <= Wing.in_order(paths).spans.size { lifted } else { Wing(paths) }
-}
-
-// Going down from the top, nobody misses a flag by stopping at the first unflagged path.
-spec fn hides_no_flag(rows: [RiskPath], plan: Plan) -> Bool {
-  every lower in 0..rows.size {
-    every upper in 0..lower {
-      if flags.is_weak(rows[lower], plan) { flags.is_weak(rows[upper], plan) }
-    }
-  }
-}
-
-fn are_flagged_first(rows: [RiskPath], losses: Losses) -> Bool {
-  claim result == hides_no_flag(rows, losses.plan)
-
-  rows.map(path => not flags.is_flagged(path, losses)).is_sorted()
-}
-
-// The best layout that's found with the flagged paths on top.
-fn lifted_wing(losses: Losses, paths: [RiskPath]) -> Wing {
-  claim is_permutation(result.rows, paths)
-  claim hides_no_flag(result.rows, losses.plan)
-
-  flagged = paths.filter(path => flags.is_flagged(path, losses))
-  others = paths.filter(path => not flags.is_flagged(path, losses))
-  Wing(flagged + others, top_count: flagged.size)
+  WingPicture { frame, markup }
 }
 
 // Labels and boxes have their usual widths, unless an ordinary word needs more.
@@ -169,8 +115,8 @@ fn draw_path(losses: Losses, path: RiskPath, frame: Frame, row: Int, trim: Str) 
   (x, y) = (label.center_x(), label.center_y())
   bend = frame.inner_x() / 2
   route = "M{x} {y}H{frame.inner_x()}C{bend} {y} {bend} 0 0 0"
-  is_flagged = flag_for(path, losses) is not none
-  (fill, stroke, thickness) = if is_flagged {
+  has_flag = is_flagged(path, losses)
+  (fill, stroke, thickness) = if has_flag {
     (palette.alarm, palette.alarm, 4)
   } else {
     (trim, palette.line, 2)
@@ -181,7 +127,7 @@ fn draw_path(losses: Losses, path: RiskPath, frame: Frame, row: Int, trim: Str) 
     rounded(label, fill, fill),
     label_card(losses, path, label.width).draw_centered(x, y),
   ]
-  if is_flagged { parts.push(draw_flag(label.right(), label.top)) }
+  if has_flag { parts.push(draw_flag(label.right(), label.top)) }
   "<g class='path'>{parts}</g>\n"
 }
 
