@@ -2,9 +2,10 @@
 import cli
 import io
 import system
+import ./mistake { Mistake }
 import ./picture
 import ./plan { Plan }
-import ./plan_file { Mistake }
+import ./plan_file
 import ./report
 
 // Draws a bow tie risk diagram as SVG. A plan has lines like these:

@@ -1,17 +1,10 @@
 // Reads a plan from its text. README.md describes the format.
-//
-// Every safeguard and service has to be declared. Otherwise a misspelled one would count as a new,
-// independent thing, and could hide a flag.
 import unicode
+import ./mistake { Mistake }
+import ./names { Names, are_distinct, is_same_name, looks_blank }
 import ./plan { Dependent, Plan, RiskPath, ServiceId, supply_order }
 
 part plan_file_rules
-
-pub data Mistake { line_number: Int?, message: Text }
-
-pub fn Mistake.describe(self) -> Text {
-  if @line_number is some(number) { "line {number}: {@message}" } else { @message }
-}
 
 table Keyword | prefix: Str {
   title       | "title:"
@@ -32,57 +25,6 @@ fn Line.mistake(self, message: Str) -> Mistake { Mistake { line_number: @number,
 
 // A line, and the lines below it that add to it.
 data Entry { heading: Line, details: List<Line> = [] }
-
-// Names are compared by this. It leaves out the invisible characters that pasted text may hold,
-// such as a soft hyphen, and makes its hyphens and quotes plain, or else two services could look
-// like one.
-fn key_of(name: Str) -> Text {
-  visible = unicode.split_where(name, unicode.is_default_ignorable).join("")
-  var key = ""
-  for char in unicode.name_key(unicode.words(visible).join(" ")).chars {
-    key.push_char(as_typed(char))
-  }
-
-  key
-}
-
-fn as_typed(char: Char) -> Char {
-  match char {
-    '\u{2010}'..='\u{2015}' | '\u{2212}' => '-'
-    '\u{2018}' | '\u{2019}' | '\u{2bc}' => '\''
-    '\u{201c}' | '\u{201d}' => '"'
-    else => char
-  }
-}
-
-fn looks_blank(name: Str) -> Bool { key_of(name).is_empty() }
-
-// The declared names of one kind. A name's id is its position.
-type Names { kind: Str, declared: List<Text> = [], ids: Map<Text, Size> = Map() }
-  claim every key, id in @ids { id < @declared.size and has_key(@declared[id], key) }
-  claim every name in @declared { key_of(name) returns _ and @ids.has(key_of(name)) }
-  claim are_distinct(@declared)
-
-fn Names.declare(edit self, name: Str, line: Line) {
-  claim if succeeds { @declared == old @declared + [name] }
-
-  key = key_of(name)
-  if @ids.has(key) {
-    fail line.mistake("the {@kind} \"{name}\" is declared twice")
-  }
-
-  @ids[key] = @declared.size
-  @declared.push(name)
-}
-
-fn Names.id_of(self, name: Str, line: Line) -> Size {
-  // An id is only given for the name that was asked for.
-  claim if succeeds {
-    result < @declared.size and is_same_name(name, @declared[result])
-  }
-
-  @ids.get(key_of(name)) else fail line.mistake("the {@kind} \"{name}\" isn't declared")
-}
 
 pub fn parse(text: Str) -> Plan {
   claim if succeeds { is_plan_of(group(read_lines(split_lines(text))), result) }
@@ -109,7 +51,7 @@ fn plan_of(entries: [Entry]) -> Plan {
   services = declare_services(service_entries)
   plan.services = read_services(service_entries, services)
 
-  var safeguards = Names { kind: "safeguard" }
+  var safeguards = Names("safeguard")
   declarations = entries_of(entries, :safeguard)
   for at, entry in declarations {
     invariant plan.safeguards.size == at
@@ -118,7 +60,7 @@ fn plan_of(entries: [Entry]) -> Plan {
       is_dependent_of(declarations[id], safeguard, services.declared)
     }
 
-    safeguards.declare(entry.heading.value, entry.heading)
+    safeguards.declare(entry.heading.value, entry.heading.number)
     plan.safeguards.push(entry.to_dependent(services))
   }
 
@@ -291,8 +233,8 @@ fn one_per_service(entries: [Entry]) -> List<Entry> {
 fn declare_services(entries: [Entry]) -> Names {
   claim if succeeds { result.declared == entries.map(entry => entry.heading.value) }
 
-  var names = Names { kind: "service" }
-  for entry in entries { names.declare(entry.heading.value, entry.heading) }
+  var names = Names("service")
+  for entry in entries { names.declare(entry.heading.value, entry.heading.number) }
 
   names
 }
@@ -314,7 +256,7 @@ fn loop_mistake(ids: [u32], entries: [Entry], services: Names) -> Mistake {
   start = ids.find_min_by(id => id) else panic("a loop has a service")
   first = entries[ids[start]]
   rest = ids[start + 1..] + ids[..start + 1]
-  line = first.details.first_where(detail => services.ids_on([detail]).has(rest[0]))
+  line = first.details.first_where(detail => ids_on([detail], services).has(rest[0]))
     else panic("a service in a loop names the next one")
   chain = rest.map(id => "\"{services.declared[id]}\"").join(", which relies on ")
   line.mistake("there's a loop: \"{first.heading.value}\" relies on {chain}")
@@ -341,19 +283,19 @@ fn Line.names(self) -> List<Str> {
 }
 
 // The ids of all the names that the lines list, once each and in order.
-fn Names.ids_on(self, lines: [Line]) -> List<ServiceId> {
-  claim if succeeds { are_just_listed(result, lines, @declared) }
+fn ids_on(lines: [Line], services: Names) -> List<ServiceId> {
+  claim if succeeds { are_just_listed(result, lines, services.declared) }
 
   var ids = List<ServiceId>()
   for done, line in lines {
-    invariant are_all_listed(ids, lines, @declared)
+    invariant are_all_listed(ids, lines, services.declared)
 
     names = line.names()
     for at, name in names {
-      invariant has_all_listed(ids, lines[..done], @declared)
-      invariant every earlier in names[..at] { has_named(ids, earlier, @declared) }
+      invariant has_all_listed(ids, lines[..done], services.declared)
+      invariant every earlier in names[..at] { has_named(ids, earlier, services.declared) }
 
-      ids.push_unique(@id_of(name, line))
+      ids.push_unique(services.id_of(name, line.number))
     }
   }
 
@@ -365,7 +307,7 @@ fn Entry.to_dependent(self, services: Names) -> Dependent {
 
   Dependent {
     name: @heading.value,
-    relies_on: services.ids_on(@details.filter(line => line.keyword is :relies_on)),
+    relies_on: ids_on(@details.filter(line => line.keyword is :relies_on), services),
     any_of: @details.filter(line => line.keyword is :any_of).map(line => line.to_group(services)),
   }
 }
@@ -373,7 +315,7 @@ fn Entry.to_dependent(self, services: Names) -> Dependent {
 fn Line.to_group(self, services: Names) -> List<ServiceId> {
   claim if succeeds { is_group_of(self, result, services.declared) }
 
-  ids = services.ids_on([self])
+  ids = ids_on([self], services)
   if ids.size < 2 {
     fail @mistake("\"{@keyword.prefix}\" needs at least two different services")
   }
@@ -386,6 +328,6 @@ fn Entry.to_path(self, safeguards: Names) -> RiskPath {
 
   RiskPath {
     name: @heading.value,
-    safeguards: @details.map(line => safeguards.id_of(line.value, line)),
+    safeguards: @details.map(line => safeguards.id_of(line.value, line.number)),
   }
 }

@@ -80,19 +80,9 @@ spec fn lists(line: Line, service: Str) -> Bool {
   line.names() returns names and any name in names { is_same_name(name, service) }
 }
 
-spec fn has_key(name: Str, key: Str) -> Bool { key_of(name) returns _ and key_of(name) == key }
-
-spec fn is_same_name(a: Str, b: Str) -> Bool { key_of(a) returns _ and has_key(b, key_of(a)) }
-
 spec fn has_distinct_names(plan: Plan) -> Bool {
   are_distinct(plan.services.map(each => each.name))
     and are_distinct(plan.safeguards.map(each => each.name))
-}
-
-spec fn are_distinct(names: [Text]) -> Bool {
-  every later in 0..names.size {
-    every earlier in 0..later { not is_same_name(names[earlier], names[later]) }
-  }
 }
 
 // Whether the entry begins with a heading, and has only the kind of line that belongs below it.
