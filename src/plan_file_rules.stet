@@ -47,10 +47,10 @@ spec fn is_dependent_of(entry: Entry, dependent: Dependent, services: [Text]) ->
   dependent.name == entry.heading.value
     and are_just_listed(dependent.relies_on, plain_lines, services)
     and dependent.any_of.size == group_lines.size
-    and every at, ids in dependent.any_of { is_group_of(group_lines[at], ids, services) }
+    and every at, ids in dependent.any_of { are_backups_of(group_lines[at], ids, services) }
 }
 
-spec fn is_group_of(line: Line, ids: [ServiceId], services: [Text]) -> Bool {
+spec fn are_backups_of(line: Line, ids: [ServiceId], services: [Text]) -> Bool {
   ids.size >= 2 and are_just_listed(ids, [line], services)
 }
 
@@ -84,31 +84,3 @@ spec fn has_distinct_names(plan: Plan) -> Bool {
   are_distinct(plan.services.map(each => each.name))
     and are_distinct(plan.safeguards.map(each => each.name))
 }
-
-// Whether the entry begins with a heading, and has only the kind of line that belongs below it.
-spec fn is_well_formed(entry: Entry) -> Bool {
-  entry.heading.keyword is not :relies_on | :any_of | :item and every line in entry.details {
-    match entry.heading.keyword {
-      :safeguard | :service => line.keyword is :relies_on | :any_of
-      :cause | :consequence => line.keyword is :item
-      else => false
-    }
-  }
-}
-
-// Whether no commented-out heading lies between a line that adds to a heading and the line above.
-spec fn stay_below_own_headings(lines: [Line], written: [Text]) -> Bool {
-  every at, line in lines {
-    if line.keyword is :relies_on | :any_of | :item {
-      has_no_commented_heading(written, last_number(lines[..at]), line.number - 1)
-    }
-  }
-}
-
-spec fn has_no_commented_heading(written: [Text], from: Int, to: Int) -> Bool {
-  every index in 0..written.size {
-    if from <= index < to { not is_commented_heading(written[index]) }
-  }
-}
-
-spec fn last_number(lines: [Line]) -> Int { lines.last()?.number else 0 }
