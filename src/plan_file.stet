@@ -1,8 +1,8 @@
-// Reads a plan from its text. README.md describes the format.
+// Builds a plan from the entries in its text. README.md describes the format.
 import unicode
 import ./mistake { Mistake }
 import ./names { Names, are_distinct, is_same_name }
-import ./plan { Dependent, Plan, RiskPath, ServiceId, supply_order }
+import ./plan { Dependent, Plan, RiskPath, Safeguard, Service, ServiceId, supply_order }
 import ./plan_lines { Entry, Keyword, Line, gather_entries, read_lines, split_lines }
 
 part plan_file_rules
@@ -28,32 +28,12 @@ fn plan_of(entries: [Entry]) -> Plan {
 
   event = only_value(entries, :event)
     else fail Mistake { line_number: none, message: "the plan needs an \"event:\" line" }
-  var plan = Plan { title: only_value(entries, :title), event }
-
-  service_entries = one_per_service(entries)
-  services = declare_services(service_entries)
-  plan.services = read_services(service_entries, services)
-
-  var safeguards = Names("safeguard")
-  declarations = headed_by(entries, :safeguard)
-  for at, entry in declarations {
-    invariant plan.safeguards.size == at
-    invariant safeguards.declared == plan.safeguards.map(each => each.name)
-    invariant every id, safeguard in plan.safeguards {
-      is_dependent_of(declarations[id], safeguard, services.declared)
-    }
-
-    safeguards.declare(entry.heading.value, entry.heading.number)
-    plan.safeguards.push(read_dependent(entry, services))
-  }
-
-  prove every id, safeguard in plan.safeguards {
-    is_dependent_of(declarations[id], safeguard, plan.services.map(each => each.name))
-  }
-
-  plan.causes = headed_by(entries, :cause).map(entry => read_path(entry, safeguards))
-  plan.consequences = headed_by(entries, :consequence).map(entry => read_path(entry, safeguards))
-  plan
+  title = only_value(entries, :title)
+  (services, service_names) = read_services(one_per_service(entries))
+  (safeguards, safeguard_names) = read_safeguards(headed_by(entries, :safeguard), service_names)
+  causes = headed_by(entries, :cause).map(entry => read_path(entry, safeguard_names))
+  consequences = headed_by(entries, :consequence).map(entry => read_path(entry, safeguard_names))
+  Plan { title, event, services, safeguards, causes, consequences }
 }
 
 // Whether there's an "event:" line, whatever mistakes are in it or around it. One mistake is the
@@ -72,6 +52,15 @@ fn is_padding(char: Char) -> Bool {
 
 fn headed_by(entries: [Entry], keyword: Keyword) -> List<Entry> {
   entries.filter(entry => entry.heading.keyword == keyword)
+}
+
+fn only_value(entries: [Entry], keyword: Keyword) -> Text? {
+  found = headed_by(entries, keyword)
+  if found.size > 1 {
+    fail found[1].heading.mistake("a plan has only one {keyword.name}")
+  }
+
+  found.first()?.heading.value
 }
 
 // The "service:" entries, and one like them for each name on a "services:" line, in order.
@@ -102,6 +91,19 @@ fn one_per_service(entries: [Entry]) -> List<Entry> {
   found
 }
 
+// A service may rely on one that's declared below it, so they're all declared before any is read.
+fn read_services(entries: [Entry]) -> (List<Service>, Names) {
+  claim if succeeds { result.0.map(each => each.name) == result.1.declared }
+  claim if succeeds { are_dependents_of(entries, result.0, result.1.declared) }
+  claim if succeeds { supply_order(result.0) returns _ }
+
+  names = declare_services(entries)
+  services = entries.map(entry => read_dependent(entry, names))
+  prove services.map(each => each.name) == names.declared
+  _ = supply_order(services) catch cycle { fail loop_mistake(cycle.nodes, entries, names) }
+  (services, names)
+}
+
 fn declare_services(entries: [Entry]) -> Names {
   claim if succeeds { result.declared == entries.map(entry => entry.heading.value) }
 
@@ -111,16 +113,22 @@ fn declare_services(entries: [Entry]) -> Names {
   names
 }
 
-fn read_services(entries: [Entry], names: Names) -> List<Dependent> {
-  proved require names.declared == entries.map(entry => entry.heading.value)
-  claim if succeeds { result.map(each => each.name) == names.declared }
-  claim if succeeds { are_services_of(entries, result) }
-  claim if succeeds { supply_order(result) returns _ }
+// Nothing relies on a safeguard, so each is read as it's declared, and the first mistake among them
+// is the one that's reported.
+fn read_safeguards(entries: [Entry], services: Names) -> (List<Safeguard>, Names) {
+  claim if succeeds { result.0.map(each => each.name) == result.1.declared }
+  claim if succeeds { are_dependents_of(entries, result.0, services.declared) }
 
-  services = entries.map(entry => read_dependent(entry, names))
-  prove services.map(each => each.name) == names.declared
-  _ = supply_order(services) catch cycle { fail loop_mistake(cycle.nodes, entries, names) }
-  services
+  var safeguards = List<Safeguard>(), names = Names("safeguard")
+  for at, entry in entries {
+    invariant names.declared == safeguards.map(each => each.name)
+    invariant are_dependents_of(entries[..at], safeguards, services.declared)
+
+    names.declare(entry.heading.value, entry.heading.number)
+    safeguards.push(read_dependent(entry, services))
+  }
+
+  (safeguards, names)
 }
 
 // In `ids`, each service relies on the next, and the last relies on the first.
@@ -132,15 +140,6 @@ fn loop_mistake(ids: [u32], entries: [Entry], services: Names) -> Mistake {
     else panic("a service in a loop names the next one")
   chain = rest.map(id => "\"{services.declared[id]}\"").join(", which relies on ")
   line.mistake("there's a loop: \"{first.heading.value}\" relies on {chain}")
-}
-
-fn only_value(entries: [Entry], keyword: Keyword) -> Text? {
-  found = headed_by(entries, keyword)
-  if found.size > 1 {
-    fail found[1].heading.mistake("a plan has only one {keyword.name}")
-  }
-
-  found.first()?.heading.value
 }
 
 // The ids of all the names that the lines list, once each and in order.

@@ -1,5 +1,4 @@
 import random { Rng }
-import ./plan { Safeguard, Service }
 import ./samples { one_of, plan_from, services_named }
 
 const library: [u8] = embed "../examples/library.txt"
@@ -61,6 +60,13 @@ test "a misspelled name is refused" {
 test "a name is declared once" {
   expect refusal("event: E\nservices: power, Power") == `2: the service "Power" is declared twice`
   expect refusal("event: E\nsafeguard: S\nsafeguard: s") == `3: the safeguard "s" is declared twice`
+}
+
+test "a service that's declared twice is reported first, but safeguards' mistakes come in order" {
+  expect refusal("event: E\nservice: a\nrelies on: b\nservice: A")
+    == `4: the service "A" is declared twice`
+  expect refusal("event: E\nsafeguard: a\nrelies on: b\nsafeguard: A")
+    == `3: the service "b" isn't declared`
 }
 
 test "a service may have a line of its own, under the same rules for its name" {

@@ -5,25 +5,21 @@ part of plan_file
 // order.
 spec fn is_plan_of(entries: [Entry], plan: Plan) -> Bool {
   safeguard_names = plan.safeguards.map(safeguard => safeguard.name)
-  declarations = listed(entries, :safeguard)
+  service_names = plan.services.map(service => service.name)
   are_paths_of(listed(entries, :cause), plan.causes, safeguard_names)
     and are_paths_of(listed(entries, :consequence), plan.consequences, safeguard_names)
     and one_per_service(entries) returns service_entries
-    and are_services_of(service_entries, plan.services)
-    and plan.safeguards.size == declarations.size
-    and every id, safeguard in plan.safeguards {
-      is_dependent_of(declarations[id], safeguard, plan.services.map(each => each.name))
-    }
+    and are_dependents_of(service_entries, plan.services, service_names)
+    and are_dependents_of(listed(entries, :safeguard), plan.safeguards, service_names)
 }
 
 spec fn listed(entries: [Entry], keyword: Keyword) -> [Entry] {
   entries.filter(entry => entry.heading.keyword == keyword)
 }
 
-spec fn are_services_of(entries: [Entry], services: [Dependent]) -> Bool {
-  services.size == entries.size and every id, service in services {
-    is_dependent_of(entries[id], service, services.map(each => each.name))
-  }
+spec fn are_dependents_of(entries: [Entry], dependents: [Dependent], services: [Text]) -> Bool {
+  dependents.size == entries.size
+    and every id, dependent in dependents { is_dependent_of(entries[id], dependent, services) }
 }
 
 spec fn are_paths_of(entries: [Entry], paths: [RiskPath], safeguards: [Text]) -> Bool {
