@@ -2,7 +2,9 @@
 import cli
 import io
 import system
+import ./geometry { Side }
 import ./mistake { Mistake }
+import ./out_guard { OutputIsPlan }
 import ./picture
 import ./plan { Plan }
 import ./plan_file
@@ -29,45 +31,33 @@ data Options {
 
 Options is cli.Cli { plan as "PLAN", out as "-o --out FILE" }
 
-type OutputIsPlan {}
-
 fn parse_plan(bytes: [u8]) -> Plan {
   text = bytes.utf8() else fail Mistake { line_number: none, message: "the plan isn't UTF-8 text" }
   plan_file.parse(text)
 }
 
-// A pipe doesn't say which file it came from, so a plan has to be known by its contents. Only an
-// ordinary file is read, since reading a pipe or a device could wait forever.
-fn holds_plan(path: Path) -> Bool {
-  if io.stat(path)?.kind is not some(:file) { return false }
-  var file = io.reader(path)
-  while file.read_line() is some(line) {
-    if plan_file.has_event_line(line) { return true }
-  }
+// What a run prints or saves, and the sides that it then says were held back.
+data Output { text: Text, held_back: List<Side> = [] }
 
-  false
+fn output_for(plan: Plan, options: Options) -> Output {
+  if options.report { return Output { text: report.write(plan) } }
+  drawn = picture.draw(plan, options.flagged_first)
+  Output { text: take drawn.svg, held_back: take drawn.held_back }
 }
 
-fn run(source: Path?, out: Path?, is_report: Bool, is_flagged_first: Bool) {
+fn run(options: Options) {
   // Nothing is saved to a file until it has been found to hold no plan.
   claim before io.save_or_print(target, _) {
-    if target is some(path) { holds_plan(path) returned false }
+    if target is some(path) { out_guard.holds_plan(path) returned false }
   }
 
   claim never uses files except [files.read, io.save_or_print]
 
-  if source is some(from) and out is some(to) and io.is_same_file(from, to) { fail OutputIsPlan {} }
-  bytes = io.reader_or_stdin(source).read_all()
-  if out is some(to) and holds_plan(to) { fail OutputIsPlan {} }
-  parsed = parse_plan(bytes)
-  if is_report {
-    io.save_or_print(out, add => add(report.write(parsed)))
-    return
-  }
-
-  drawn = picture.draw(parsed, is_flagged_first)
-  io.save_or_print(out, add => add(drawn.svg))
-  for side in drawn.held_back {
+  (source, out) = (options.plan?.path(), options.out?.path())
+  input = out_guard.read_input(source, out)
+  output = output_for(parse_plan(input), options)
+  io.save_or_print(out, add => add(output.text))
+  for side in output.held_back {
     io.print_error(
       "bowtie: the flagged {side.name} aren't on top, since that would take more boxes"
     )
@@ -80,8 +70,7 @@ fn complain(exit_code: u8, message: Str) -> u8 {
 
 fn main() -> u8 {
   options = cli.read<Options>("bowtie") catch e { return cli.report(e) }
-  (source, out) = (options.plan?.path(), options.out?.path())
-  run(source, out, options.report, options.flagged_first) catch failure {
+  run(options) catch failure {
     return match failure {
       Mistake(mistake) => complain(1, mistake.describe())
       OutputIsPlan(_) => complain(2, "--out would overwrite the plan")

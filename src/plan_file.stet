@@ -1,5 +1,4 @@
 // Builds a plan from the entries in its text. README.md describes the format.
-import unicode
 import ./mistake { Mistake }
 import ./names { Names, are_distinct, is_same_name }
 import ./plan { Dependent, Plan, RiskPath, Safeguard, Service, ServiceId, supply_order }
@@ -34,20 +33,6 @@ fn plan_of(entries: [Entry]) -> Plan {
   causes = headed_by(entries, :cause).map(entry => read_path(entry, safeguard_names))
   consequences = headed_by(entries, :consequence).map(entry => read_path(entry, safeguard_names))
   Plan { title, event, services, safeguards, causes, consequences }
-}
-
-// Whether there's an "event:" line, whatever mistakes are in it or around it. One mistake is the
-// wrong encoding: UTF-16 has a zero beside each of the keyword's letters, and a mark at its start
-// that isn't UTF-8.
-pub fn has_event_line(bytes: [u8]) -> Bool {
-  split_lines(bytes.utf8_lossy().replace("\u{0}", "")).any(line => {
-    (start, some(_)) = line.cut(':') else return false
-    unicode.trim_where(start, is_padding).equals_no_case_ascii(Keyword.event.name)
-  })
-}
-
-fn is_padding(char: Char) -> Bool {
-  char.is_space() or unicode.is_default_ignorable(char) or char == '\u{fffd}'
 }
 
 fn headed_by(entries: [Entry], keyword: Keyword) -> List<Entry> {
