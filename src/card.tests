@@ -1,4 +1,4 @@
-import ./samples { services_named }
+import ./testing/samples { services_named }
 
 test "a card grows by each line of its text" {
   var card = Card(110)

@@ -1,8 +1,8 @@
 // These tests judge what the colors on a picture tell its reader.
 import ./picture
 import ./plan { Plan, RiskPath, Safeguard }
-import ./samples { plan_from, services_named }
-import ./viewer { Figure, contrast, is_red, view }
+import ./testing/samples { plan_from, services_named }
+import ./testing/viewer { Figure, contrast, is_red, view }
 
 fn has_red(figure: Figure) -> Bool {
   figure.marks.any(

@@ -1,4 +1,5 @@
-import ./samples { Rows, ids_of, most_shared, paths_of }
+import ./testing/model { most_shared }
+import ./testing/samples { Rows, ids_of, paths_of }
 
 fn columns_of(rows: [List<SafeguardId>]) -> Text { "{assign(paths_of(rows))}" }
 

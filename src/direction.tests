@@ -3,9 +3,9 @@ import random { Rng }
 import unicode
 import ./picture
 import ./plan { Plan, RiskPath, Safeguard }
-import ./reader { as_seen }
-import ./samples { one_of, plan_from, services_named }
-import ./viewer { view }
+import ./testing/bidi_model { as_seen }
+import ./testing/samples { one_of, plan_from, services_named }
+import ./testing/viewer { view }
 
 fn lines_in(plan: Plan) -> List<Text> {
   view(picture.draw(plan).svg).figures.flat_map(figure => figure.all("text").map(mark => mark.text))

@@ -1,5 +1,5 @@
 import ./plan { Safeguard, Service }
-import ./samples { services_named }
+import ./testing/samples { services_named }
 
 const power = 0
 const internet = 1

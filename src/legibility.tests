@@ -1,11 +1,11 @@
 // These tests judge whether everything on a picture can be read: that nothing spills out of its
 // box, is cut off by the page, or is hidden by something else.
 import random
-import ./arial
+import ./testing/arial
 import ./picture
 import ./plan { Plan, RiskPath, Safeguard }
-import ./samples { one_of, plan_from, services_named }
-import ./viewer { Area, Figure, Mark, Point, around, contrast, view }
+import ./testing/samples { one_of, plan_from, services_named }
+import ./testing/viewer { Area, Figure, Mark, Point, around, contrast, view }
 
 test "everything on a generated plan's picture can be read" (seed: u32) {
   expect_legible(plan_from(seed))

@@ -1,4 +1,4 @@
-import ./arial
+import ./testing/arial
 
 test "text breaks at its spaces" {
   expect Style.body.wrap("Crash bar on the fire door", 110) == ["Crash bar on the", "fire door"]

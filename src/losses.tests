@@ -1,4 +1,5 @@
-import ./samples { others_down, plan_from, would_disable }
+import ./testing/model { others_down, would_disable }
+import ./testing/samples { plan_from }
 
 test "each loss does what a plain model says, and every list is in order" (seed: u32) {
   sample = plan_from(seed)

@@ -4,8 +4,8 @@ import server/scenarios {
   CommandResult, check_all_or_nothing, check_concurrent, read_file, read_file_bytes, run_command,
   write_file,
 }
-import ./samples { one_of }
-import ./viewer { view }
+import ./testing/samples { one_of }
+import ./testing/viewer { view }
 
 const library: [u8] = embed "../examples/library.txt"
 const plant: [u8] = embed "../examples/plant.txt"

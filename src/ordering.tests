@@ -1,6 +1,7 @@
 import random
 import ./plan { SafeguardId }
-import ./samples { Rows, ids_of, most_shared, paths_of, shared_by_neighbors }
+import ./testing/model { most_shared, shared_by_neighbors }
+import ./testing/samples { Rows, ids_of, paths_of }
 
 fn order_of(rows: [List<SafeguardId>], top_count: Size = 0) -> Text {
   arrange(paths_of(rows), top_count).map(path => path.name).join(" ")

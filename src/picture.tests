@@ -2,11 +2,10 @@
 import random { Rng }
 import ./ordering
 import ./plan { Safeguard }
-import ./samples {
-  Rows, ids_of, one_of, others_down, paths_of, plan_from, services_named, shared_by_neighbors,
-  would_disable,
-}
-import ./viewer { Drawing, Figure, Mark, view }
+import ./testing/model { shared_by_neighbors }
+import ./testing/picture_model { box_words, indirect_losses, key_words, names_of, warning_for }
+import ./testing/samples { Rows, ids_of, one_of, paths_of, plan_from, services_named }
+import ./testing/viewer { Drawing, Figure, Mark, view }
 
 fn plan_of(causes: Rows, consequences: Rows) -> Plan {
   Plan {
@@ -189,84 +188,8 @@ test "the title and the event are shown, without anything that would break the X
   expect svg.contains("<title>Bow tie risk diagram: &lt;/title&gt;</title>")
 }
 
-// The tests below compare all that's written on the picture of a whole plan with a plain model.
-
 // A line may break inside a word, so texts are compared without their spaces.
 fn squeezed(text: Str) -> Text { text.replace(" ", "") }
-
-// The services whose loss would leave the path with none of the safeguards that it has.
-fn fatal_losses(plan: Plan, path: RiskPath) -> List<Text> {
-  var fatal = List<Text>()
-  for lost, service in plan.services {
-    working = path.safeguards.count(id => not would_disable(plan, lost, id))
-    if working == 0 and path.safeguards.size > 0 { fatal.push(service.name) }
-  }
-
-  fatal
-}
-
-fn warning_for(plan: Plan, path: RiskPath) -> Text {
-  if path.safeguards.is_empty() { return "No safeguards" }
-  fatal = fatal_losses(plan, path)
-  if fatal.is_empty() { "" } else { "Every safeguard relies on {fatal.join(" ")}" }
-}
-
-fn box_words(plan: Plan, id: Int) -> Text {
-  safeguard = plan.safeguards[id]
-  tags = names_of(plan, safeguard.relies_on)
-    + safeguard.any_of.map(group => names_of(plan, group).join(" or "))
-    + names_of(plan, indirect_losses(plan, id))
-  "{id + 1} {safeguard.name} {tags.join(" ")}"
-}
-
-fn indirect_losses(plan: Plan, id: Int) -> List<Size> {
-  List
-    .filled_by(plan.services.size, lost => Size(lost))
-    .filter(lost => would_disable(plan, lost, id) and not plan.safeguards[id].relies_on.has(lost))
-}
-
-const about_dashes =
-  "dashed tag The safeguard relies on this service indirectly: losing it disables the safeguard too"
-
-fn names_of(plan: Plan, services: [Size]) -> List<Text> {
-  services.map(id => plan.services[id].name)
-}
-
-fn key_words(plan: Plan) -> List<Text> {
-  paths = plan.causes + plan.consequences
-  ids = List.filled_by(plan.safeguards.size, id => Size(id))
-  var entries = List<Text>()
-  for lost, service in plan.services {
-    numbers = ids.filter(id => would_disable(plan, lost, id)).map(id => "{id + 1}")
-    disabled = match numbers.size {
-      0 => "nothing"
-      1 => "safeguard"
-      else => "safeguards"
-    }
-
-    harm = match paths.count(path => fatal_losses(plan, path).has(service.name)) {
-      0 => ""
-      1 => "and leaves 1 path unprotected"
-      count => "and leaves {count} paths unprotected"
-    }
-
-    others = names_of(plan, others_down(plan, lost)).join(", ")
-    spread = if others.is_empty() { "" } else { "takes down {others} and" }
-    entries.push(
-      "{service.name} Losing it {spread} disables {disabled} {numbers.join(", ")} {harm}"
-    )
-  }
-
-  if paths.any(path => path.safeguards.any(id => indirect_losses(plan, id).size > 0)) {
-    entries.push(about_dashes)
-  }
-
-  unused = ids
-    .filter(id => not paths.any(path => path.safeguards.has(id)))
-    .map(id => "{id + 1}. {plan.safeguards[id].name}")
-  if not unused.is_empty() { entries.push("On no path {unused.join(" ")}") }
-  entries
-}
 
 fn on_side(figures: [Figure], sign: Int) -> List<Figure> {
   figures.filter(figure => figure.outline().left.sign() == sign)

@@ -1,5 +1,5 @@
 import random { Rng }
-import ./samples { one_of, plan_from, services_named }
+import ./testing/samples { one_of, plan_from, services_named }
 
 const library: [u8] = embed "../examples/library.txt"
 

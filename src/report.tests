@@ -1,7 +1,8 @@
 import ./picture
 import ./plan { RiskPath }
-import ./samples { others_down, plan_from, would_disable }
-import ./viewer { Figure, view }
+import ./testing/model { others_down, would_disable }
+import ./testing/samples { plan_from }
+import ./testing/viewer { Figure, view }
 
 test "the report is what a plain model says, line for line" (seed: u32) {
   sample = plan_from(seed)

@@ -1,7 +1,7 @@
 // These tests judge the lines and the outline of a picture: that it's a bow, tied at the event.
 import ./picture
-import ./samples { plan_from }
-import ./viewer { Figure, Point, view }
+import ./testing/samples { plan_from }
+import ./testing/viewer { Figure, Point, view }
 
 test "each line runs level from its label past every box, and then bends in to the event" (
   seed: u32,

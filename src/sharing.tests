@@ -1,4 +1,5 @@
-import ./samples { Row, ids_of, most_shared }
+import ./testing/model { most_shared }
+import ./testing/samples { Row, ids_of }
 
 test "links skip the safeguards that only one path has" {
   expect links([1, 2, 3], [0, 1, 3]) == [Link { upper: 0, lower: 1 }, Link { upper: 2, lower: 2 }]

@@ -1,4 +1,5 @@
-import ./samples { Rows, ids_of, paths_of, shared_by_neighbors }
+import ./testing/model { shared_by_neighbors }
+import ./testing/samples { Rows, ids_of, paths_of }
 
 fn box_count(rows: [List<SafeguardId>]) -> Int { Wing(paths_of(rows)).spans.size }
 

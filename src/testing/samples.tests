@@ -1,6 +1,6 @@
-// Generated paths and plans, and slow models, for the tests of several modules.
+// Generated paths and plans, for the tests of several modules.
 import random { Rng }
-import ./plan { Dependent, Plan, RiskPath, Safeguard, SafeguardId, Service }
+import ../plan { Plan, RiskPath, Safeguard, SafeguardId, Service }
 
 // With so few safeguards, generated paths often share them, cross and repeat.
 pub type FewIds = Int where 0 <= it < 5
@@ -15,50 +15,6 @@ pub fn paths_of(rows: [List<SafeguardId>]) -> List<RiskPath> {
 }
 
 pub fn services_named(names: [Text]) -> List<Service> { names.map(name => Service { name }) }
-
-// How many safeguards two paths can share while both keep their order, by trying every way.
-pub fn most_shared(a: [SafeguardId], b: [SafeguardId]) -> Int {
-  if a.is_empty() { return 0 }
-  var most = most_shared(a[1..], b)
-  for at, id in b {
-    if id == a[0] { most = max(most, 1 + most_shared(a[1..], b[at + 1..])) }
-  }
-
-  most
-}
-
-pub fn shared_by_neighbors(paths: [RiskPath]) -> Int {
-  var total = 0
-  for at in 1..paths.size {
-    total += most_shared(paths[at - 1].safeguards, paths[at].safeguards)
-  }
-
-  total
-}
-
-// Which services are down in the end, by taking down whatever fails until nothing more does.
-fn down_after(plan: Plan, lost: Int) -> List<Bool> {
-  var is_down = List.filled_by(plan.services.size, id => id == lost)
-  loop {
-    next = List.filled_by(is_down.size, id => is_down[id] or has_failed(plan.services[id], is_down))
-    if next == is_down { return is_down }
-    is_down = next
-  }
-}
-
-fn has_failed(dependent: Dependent, is_down: [Bool]) -> Bool {
-  dependent.relies_on.any(id => is_down[id])
-    or dependent.any_of.any(group => group.all(id => is_down[id]))
-}
-
-pub fn others_down(plan: Plan, lost: Int) -> List<Size> {
-  is_down = down_after(plan, lost)
-  List.filled_by(is_down.size, id => Size(id)).filter(id => is_down[id] and id != lost)
-}
-
-pub fn would_disable(plan: Plan, lost: Int, id: Int) -> Bool {
-  has_failed(plan.safeguards[id], down_after(plan, lost))
-}
 
 // A whole plan, which may have long names, long paths and more services than there are colors.
 // No two of its names are the same.

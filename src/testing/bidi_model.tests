@@ -1,6 +1,7 @@
-// Says in which order a browser shows a line's characters. This is the part of Unicode's
-// bidirectional algorithm (UAX 9) that the tests need, with the names of its rules. It has no
-// isolates or overrides, and no special rules for brackets or for the signs inside a number.
+// A model of the order in which a browser shows a line that has right-to-left text. This is the
+// part of Unicode's bidirectional algorithm (UAX 9) that the tests need, with the names of its
+// rules. It has no isolates or overrides, and no special rules for brackets or for the signs inside
+// a number.
 import unicode
 
 type Class = left | right | digit | neutral
