@@ -398,7 +398,7 @@ test "a report has the picture's exit codes, and never overwrites the plan" with
 fn rows_in(svg: Str) -> List<Text> {
   view(svg)
     .all("path")
-    .sorted_by(label => (label.outline().left.sign(), label.outline().top))
+    .sorted_by(label => (label.side(), label.outline().top))
     .map(label => label.all("text")[0].text)
 }
 
@@ -537,9 +537,7 @@ fn held_back(side: Str) -> Text {
   "bowtie: the flagged {side} aren't on top, since that would take more boxes\n"
 }
 
-fn boxes_on_left(svg: Str) -> Int {
-  view(svg).all("safeguard").count(box => box.outline().left < 0)
-}
+fn boxes_on_left(svg: Str) -> Int { view(svg).on_side("safeguard", -1).size }
 
 test "a side is held back if lifting would take more boxes, and the other is still lifted"
     with scenarios {

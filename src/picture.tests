@@ -5,7 +5,7 @@ import ./plan { Safeguard }
 import ./testing/model { shared_by_neighbors }
 import ./testing/picture_model { box_words, indirect_losses, key_words, names_of, warning_for }
 import ./testing/samples { Rows, ids_of, one_of, paths_of, plan_from, services_named }
-import ./testing/viewer { Drawing, Figure, Mark, view }
+import ./testing/viewer { Drawing, Figure, Mark, squeezed, view }
 
 fn plan_of(causes: Rows, consequences: Rows) -> Plan {
   Plan {
@@ -24,8 +24,8 @@ test "each path is drawn once, and its line meets just its own boxes, in order" 
   drawing = view(draw(drawn).svg)
   captions = ["1 A", "2 B", "3 C", "4 D", "5 E"]
   for (sign, paths) in [(-1, drawn.causes), (1, drawn.consequences)] {
-    labels = drawing.all("path").filter(label => label.outline().left.sign() == sign)
-    boxes = drawing.all("safeguard").filter(box => box.outline().left.sign() == sign)
+    labels = drawing.on_side("path", sign)
+    boxes = drawing.on_side("safeguard", sign)
     expect labels.size == paths.size
     for path in paths {
       label = labels.first_where(figure => figure.words().cut(' ').0 == path.name)
@@ -188,21 +188,14 @@ test "the title and the event are shown, without anything that would break the X
   expect svg.contains("<title>Bow tie risk diagram: &lt;/title&gt;</title>")
 }
 
-// A line may break inside a word, so texts are compared without their spaces.
-fn squeezed(text: Str) -> Text { text.replace(" ", "") }
-
-fn on_side(figures: [Figure], sign: Int) -> List<Figure> {
-  figures.filter(figure => figure.outline().left.sign() == sign)
-}
-
 test "each path of a whole plan shows its warning, and meets its numbered and tagged boxes" (
   seed: u32,
 ) {
   drawn = plan_from(seed)
   drawing = view(draw(drawn, is_flagged_first: each(false, true)).svg)
   for (sign, paths) in [(-1, drawn.causes), (1, drawn.consequences)] {
-    labels = on_side(drawing.all("path"), sign)
-    boxes = on_side(drawing.all("safeguard"), sign).sorted_by(box => box.outline().left)
+    labels = drawing.on_side("path", sign)
+    boxes = drawing.on_side("safeguard", sign).sorted_by(box => box.outline().left)
     expect labels.size == paths.size
     for path in paths {
       warning = warning_for(drawn, path)
@@ -225,7 +218,7 @@ test "each path of a whole plan shows its warning, and meets its numbered and ta
 
 // The side's paths, in the order in which they're drawn from the top down.
 fn rows_on_side(drawing: Drawing, sign: Int, paths: [RiskPath]) -> List<RiskPath> {
-  on_side(drawing.all("path"), sign)
+  drawing.on_side("path", sign)
     .sorted_by(label => label.outline().top)
     .flat_map(label => paths.filter(path => path.name.cut(' ').0 == label.words().cut(' ').0))
 }
@@ -238,7 +231,7 @@ test "neighbors in the picture share all the boxes that they can, and no fewer t
   for (sign, paths) in [(-1, drawn.causes), (1, drawn.consequences)] {
     rows = rows_on_side(drawing, sign, paths)
     expect rows.size == paths.size
-    saved = paths.sum(path => path.safeguards.size) - on_side(drawing.all("safeguard"), sign).size
+    saved = paths.sum(path => path.safeguards.size) - drawing.on_side("safeguard", sign).size
     expect saved == shared_by_neighbors(rows) and saved >= shared_by_neighbors(paths)
   }
 }
@@ -271,16 +264,16 @@ test "with any options, a side takes no more boxes than as listed, even if that'
   seed: u32,
 ) {
   drawn = well_listed_plan_from(seed)
-  boxes = view(draw(drawn, is_flagged_first: each(false, true)).svg).all("safeguard")
+  drawing = view(draw(drawn, is_flagged_first: each(false, true)).svg)
   for (sign, paths) in [(-1, drawn.causes), (1, drawn.consequences)] {
-    expect on_side(boxes, sign).size
+    expect drawing.on_side("safeguard", sign).size
       <= paths.sum(path => path.safeguards.size) - shared_by_neighbors(paths)
   }
 }
 
 // A side's paths and boxes, without the page's size, which depends on the other side too.
 fn marks_on_side(drawing: Drawing, sign: Int) -> List<Mark> {
-  figures = on_side(drawing.all("path") + drawing.all("safeguard"), sign)
+  figures = drawing.on_side("path", sign) + drawing.on_side("safeguard", sign)
   var marks = figures.flat_map(figure => figure.marks)
   for edit mark in marks {
     mark.attributes.retain((name, _) => {
@@ -308,7 +301,7 @@ test "the flagged paths are lifted, or else the side is held back and looks as i
       expect marks_on_side(drawing, side.sign) == marks_on_side(plain, side.sign)
     } else {
       expect are_on_top and rows == best
-      boxes = on_side(drawing.all("safeguard"), side.sign)
+      boxes = drawing.on_side("safeguard", side.sign)
       saved = paths.sum(path => path.safeguards.size) - boxes.size
       expect saved == shared_by_neighbors(rows)
       expect rows == lifted or saved > shared_by_neighbors(lifted)
@@ -346,8 +339,7 @@ test "the header, the event, the captions and the key of a whole plan say what's
     (-1, "Causes", drawn.causes),
     (1, "Consequences", drawn.consequences),
   ] {
-    here =
-      notes[1..].filter(note => note.marks[0].origin.x.sign() == sign).map(note => note.words())
+    here = notes[1..].filter(note => note.side() == sign).map(note => note.words())
     expect here.join(", ") == if listed.is_empty() { "{caption}, None listed" } else { caption }
   }
 }

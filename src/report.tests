@@ -2,7 +2,7 @@ import ./picture
 import ./plan { RiskPath }
 import ./testing/model { others_down, would_disable }
 import ./testing/samples { plan_from }
-import ./testing/viewer { Figure, view }
+import ./testing/viewer { squeezed, view }
 
 test "the report is what a plain model says, line for line" (seed: u32) {
   sample = plan_from(seed)
@@ -50,23 +50,20 @@ fn in_picture_words(line: Str) -> Text {
     words = words.replace(written, drawn)
   }
 
-  words.replace(" ", "")
+  squeezed(words)
 }
-
-// A line may break anywhere, so spaces are left out.
-fn squeezed(figure: Figure) -> Text { figure.words().replace(" ", "") }
 
 test "the report says just what the picture's header, flags and key do" (seed: u32) {
   sample = plan_from(seed)
   drawing = view(picture.draw(sample).svg)
   lines = write(sample).lines().map(line => in_picture_words(line))
   key_start = lines.size - sample.services.size
-  expect (sample.title else "").replace(" ", "") + lines[0] == squeezed(drawing.figures[1])
-  expect lines[1..key_start].sorted()
-    == drawing.all("path").filter(label => label.has_flag()).map(squeezed).sorted()
+  expect squeezed(sample.title else "") + lines[0] == squeezed(drawing.figures[1].words())
+  flagged = drawing.all("path").filter(label => label.has_flag())
+  expect lines[1..key_start].sorted() == flagged.map(label => squeezed(label.words())).sorted()
 
   for at, line in lines[key_start..] {
-    var entry = squeezed(drawing.all("key")[at])
+    var entry = squeezed(drawing.all("key")[at].words())
     for noun in ["safeguards", "safeguard", "paths", "path"] { entry = entry.replace(noun, "") }
     expect line == entry
   }

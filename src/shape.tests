@@ -1,7 +1,7 @@
 // These tests judge the lines and the outline of a picture: that it's a bow, tied at the event.
 import ./picture
 import ./testing/samples { plan_from }
-import ./testing/viewer { Figure, Point, view }
+import ./testing/viewer { Point, view }
 
 test "each line runs level from its label past every box, and then bends in to the event" (
   seed: u32,
@@ -10,7 +10,6 @@ test "each line runs level from its label past every box, and then bends in to t
   [knot] = drawing.all("event") else panic("there's one event")
   circle = knot.all("circle")[0]
   expect circle.origin == Point { x: 0, y: 0 }
-  boxes = drawing.all("safeguard").map(box => box.outline())
   for label in drawing.all("path") {
     line = label.all("path")[0]
     expect line.get("fill") == "none" and line.number("stroke-width") > 0
@@ -23,9 +22,9 @@ test "each line runs level from its label past every box, and then bends in to t
     expect route.last() == circle.origin
 
     // It only bends once it's past the boxes, and has room to do so before it reaches the knot.
-    sign = start.x.sign()
+    sign = label.side()
     expect bend.x * sign > circle.number("r")
-    for box in boxes.filter(box => box.left.sign() == sign) {
+    for box in drawing.on_side("safeguard", sign).map(box => box.outline()) {
       expect [box.left, box.right].all(x => bend.x * sign <= x * sign < start.x * sign)
     }
 
@@ -44,9 +43,9 @@ test "the cloth is painted first, then the lines, then the boxes and the knot ov
   for sign in [-1, 1] {
     var layers = List<Int>()
     for figure in figures {
-      if is_cloth(figure) and side_of(figure) == sign { layers.push(0) }
-      if figure.class == "path" and figure.outline().left.sign() == sign { layers.push(1) }
-      if figure.class == "safeguard" and figure.outline().left.sign() == sign { layers.push(2) }
+      if figure.is_cloth() and figure.side() == sign { layers.push(0) }
+      if figure.class == "path" and figure.side() == sign { layers.push(1) }
+      if figure.class == "safeguard" and figure.side() == sign { layers.push(2) }
       if figure.class == "event" { layers.push(3) }
     }
 
@@ -62,10 +61,10 @@ test "each side's cloth flares out from the knot, and lies under its lines, labe
 ) {
   drawing = view(picture.draw(plan_from(seed)).svg)
   radius = drawing.all("event")[0].all("circle")[0].number("r")
-  cloths = drawing.figures.filter(is_cloth)
-  expect cloths.map(side_of) == [-1, 1]
+  cloths = drawing.figures.filter(figure => figure.is_cloth())
+  expect cloths.map(cloth => cloth.side()) == [-1, 1]
   for cloth in cloths {
-    edge = cloth.marks[0].route()
+    (edge, sign) = (cloth.marks[0].route(), cloth.side())
     expect edge.all(point => drawing.page.surrounds(point.area()))
 
     // The edge leaves the knot, and only widens until it's at its outer end.
@@ -74,9 +73,8 @@ test "each side's cloth flares out from the knot, and lies under its lines, labe
     for at in 1..=widest { expect edge[at].y <= edge[at - 1].y }
     expect edge.all(point => edge.has(Point { ..point, y: -point.y }))
 
-    for figure in drawing.all("path") + drawing.all("safeguard") {
+    for figure in drawing.on_side("path", sign) + drawing.on_side("safeguard", sign) {
       area = figure.outline()
-      if area.left.sign() != side_of(cloth) { continue }
       expect max(area.left.abs(), area.right.abs()) < edge[widest].x.abs()
       var points = area.corners()
       if figure.class == "path" {
@@ -87,9 +85,6 @@ test "each side's cloth flares out from the knot, and lies under its lines, labe
     }
   }
 }
-
-fn is_cloth(figure: Figure) -> Bool { figure.class == "" and figure.marks[0].tag == "path" }
-fn side_of(cloth: Figure) -> Int { cloth.marks[0].route().sum(point => point.x).sign() }
 
 // A point is inside a closed edge if a ray up from it crosses the edge an odd number of times.
 fn encloses(edge: [Point], point: Point) -> Bool {

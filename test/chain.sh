@@ -1,10 +1,7 @@
 #!/bin/sh
 # A loss is followed to the end of a long chain, and a long loop is refused.
 set -eu
-
-expect_text() {
-  grep -qF -- "$2" "$1" || { echo "expected '$2' in $1"; exit 1; }
-}
+. "$(dirname "$0")/helpers.sh"
 
 # Each service has a backup, but at the far end both rely on the switchboard.
 awk 'BEGIN {
@@ -34,7 +31,5 @@ expect_text out '1,000 of 1,000 paths flagged'
 expect_text out \
   "losing s2000: takes down $(seq -s ', ' -f 's%g' 1999); disables 1; leaves 1,000 unprotected"
 
-code=0
-{ chain 100000; echo 'relies on: s1'; } | "$PROGRAM" 2> err || code=$?
-[ "$code" = 1 ] || { echo "a long loop gave exit code $code"; exit 1; }
+{ chain 100000; echo 'relies on: s1'; } | expect_exit 1 "$PROGRAM"
 expect_text err '"s100000", which relies on "s1"'

@@ -1,6 +1,7 @@
 #!/bin/sh
 # Draws a plan with 2,000 paths on each side, in which paths that share safeguards are far apart.
 set -eu
+. "$(dirname "$0")/helpers.sh"
 
 # There are 100 kinds of path, each with three safeguards of its own. Half the kinds rely wholly on
 # power.
@@ -30,9 +31,8 @@ for option in '' --flagged-first; do
   expect_count flag 2000
   expect_count safeguard 600
 
-  for words in '2,000 of 4,000 paths flagged' 'and leaves 2,000 paths unprotected'; do
-    grep -qF ">$words<" large.svg || { echo "the picture doesn't say '$words'"; exit 1; }
-  done
+  expect_text large.svg '>2,000 of 4,000 paths flagged<'
+  expect_text large.svg '>and leaves 2,000 paths unprotected<'
 done
 
 # In the last picture, each side has 1,000 thick lines for the flagged paths, and then 1,000 thin.

@@ -96,10 +96,27 @@ pub fn Drawing.all(self, class: Str) -> List<Figure> {
   @figures.filter(each => each.class == class)
 }
 
+// The paths or the boxes on one side of the event. `sign` is -1 for the left, and 1 for the right.
+pub fn Drawing.on_side(self, class: Str, sign: Int) -> List<Figure> {
+  @all(class).filter(figure => figure.side() == sign)
+}
+
+// The side that a path, a box, a cloth or a caption is on, as such a sign.
+pub fn Figure.side(self) -> Int {
+  if @class is "path" | "safeguard" { return @outline().left.sign() }
+  if @is_cloth() { return @marks[0].route().sum(point => point.x).sign() }
+  @marks[0].origin.x.sign()
+}
+
+pub fn Figure.is_cloth(self) -> Bool { @class == "" and @marks[0].tag == "path" }
+
 pub fn Figure.all(self, tag: Str) -> List<Mark> { @marks.filter(mark => mark.tag == tag) }
 
 // Its lines of text, joined by spaces.
 pub fn Figure.words(self) -> Text { @all("text").map(mark => mark.text).join(" ") }
+
+// A line may break inside a word, so texts are compared without their spaces.
+pub fn squeezed(text: Str) -> Text { text.replace(" ", "") }
 
 // The rectangle of a label or a box.
 pub fn Figure.outline(self) -> Area { @all("rect")[0].area() }
