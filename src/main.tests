@@ -1,31 +1,12 @@
-// These tests run the real main on a simulated machine.
-import random { Rng }
+// These tests cover the command itself: its input, its output and its exit codes.
 import server/scenarios {
-  CommandResult, check_all_or_nothing, check_concurrent, read_file, read_file_bytes, run_command,
-  write_file,
+  CommandResult, check_all_or_nothing, check_concurrent, read_file, run_command, write_file,
 }
-import ./testing/samples { one_of }
+import ./testing/command { failure, sound, sound_picture, with_tool }
 import ./testing/viewer { view }
 
 const library: [u8] = embed "../examples/library.txt"
 const plant: [u8] = embed "../examples/plant.txt"
-const sound = "event: Shut in\nsafeguard: Crash bar\ncause: Jam\n- Crash bar\n"
-const misspelled = "event: Shut in\nsafeguard: Crash bar\ncause: Jam\n- Crash bat\n"
-
-fn with_tool(scene: fn()) {
-  scenarios.run(
-    main,
-    autostart: false,
-    files: [("sound", sound), ("misspelled", misspelled), ("old.svg", "old")],
-    scene,
-  )
-}
-
-fn sound_picture() -> Text { picture.draw(plan_file.parse(sound)).svg }
-
-fn failure(exit_code: u8, message: Str) -> CommandResult {
-  CommandResult { exit_code, stderr: "bowtie: {message}\n" }
-}
 
 test "prints the picture of a file or of standard input" with scenarios {
   with_tool(() => {
@@ -89,6 +70,17 @@ test "a mistake is reported with its line, and leaves the old picture" with scen
   })
 }
 
+test "a mistake exits with 1 and leaves the old file, with or without --report" with scenarios {
+  with_tool(() => {
+    for options in ["-o old.svg", "--report -o old.svg"] {
+      expect run_command(options, input: "event: E\nservice: power\nrelies on: power")
+        == failure(1, `line 3: there's a loop: "power" relies on "power"`)
+    }
+
+    expect read_file("old.svg") == "old"
+  })
+}
+
 test "a safeguard doesn't join the path above when its own cause is commented out" with scenarios {
   text = """
     event: Smoke fills the room
@@ -105,98 +97,6 @@ test "a safeguard doesn't join the path above when its own cause is commented ou
   with_tool(() => {
     expect run_command(each("", "--report"), input: text)
       == failure(1, "line 10: this line's heading is commented out")
-  })
-}
-
-test "the plan is never overwritten" with scenarios {
-  with_tool(() => {
-    expect run_command("sound -o ./sound") == failure(2, "--out would overwrite the plan")
-    expect run_command("-o sound", input: sound) == failure(2, "--out would overwrite the plan")
-    expect read_file("sound") == sound
-  })
-}
-
-test "a plan isn't overwritten by a longer version of itself, or by another plan" with scenarios {
-  text = "event: A visitor is shut in\ncause: Lock jams\n"
-  with_tool(() => {
-    write_file("plan.txt", text)
-    refusal = failure(2, "--out would overwrite the plan")
-    expect run_command("--report --out plan.txt", input: text + "cause: Vandalism\n") == refusal
-    expect run_command("sound --out plan.txt") == refusal
-    expect run_command("plan.txt --report").stdout
-      == "1 of 1 path flagged\ncause: Lock jams: no safeguards\n"
-  })
-}
-
-// Lines that mention an event, or are like its line, but aren't one.
-const other_lines: List<Text> = [
-  "",
-  "# event: Not this",
-  "title: event: Nor this",
-  "cause: Café",
-  "- Undeclared",
-  "events",
-  "?",
-]
-
-// A file that has the given line among others, with any line break and in any usual encoding.
-fn file_with(line: Str, edit rng: Rng) -> List<u8> {
-  var lines = List.filled_by(rng.below(5), _ => one_of(edit rng, other_lines))
-  if rng.chance(0.1) { lines.push("long ".repeat(20_000)) }
-  lines.push(line)
-  rng.shuffle(edit lines)
-  text = lines.join(one_of(edit rng, ["\n", "\r\n", "\r", "\u{b}", "\u{c}"]))
-  marked = "\u{feff}{text}".char_list()
-  match rng.below(5) {
-    0 => concat([text])
-    1 => concat(["\u{feff}", text])
-    2 => text.char_list().map(char => u8(Int(char)))  // Latin-1
-    3 => marked.flat_map(char => copy u16(Int(char)).le_bytes()[..])
-    else => marked.flat_map(char => copy u16(Int(char)).be_bytes()[..])
-  }
-}
-
-test "a file is kept just if it has an event's line, whatever is drawn and however it arrives" (
-  seed: u32,
-) with scenarios {
-  var rng = random.new(seed)
-  event_line = one_of(edit rng, ["", "  ", "\t", "\u{a0}"])
-    + one_of(edit rng, ["event:", "Event:", "EVENT:", "event :"])
-    + one_of(edit rng, [" Flood", "Flood", " Café", ""])
-  (kept, replaced) = (file_with(event_line, edit rng), file_with("", edit rng))
-  options = one_of(edit rng, ["", "--report", "--flagged-first"])
-  source = one_of(edit rng, ["", "-", "sound", "misspelled", "kept"])
-  input = one_of(edit rng, [copy kept, concat([kept, "\ncause: More"]), concat([sound]), []])
-  with_tool(() => {
-    write_file("kept", kept)
-    expect run_command("{source} {options} -o kept", input)
-      == failure(2, "--out would overwrite the plan")
-    expect read_file_bytes("kept") == kept
-
-    write_file("replaced", replaced)
-    expect run_command("sound -o replaced") == CommandResult {}
-    expect read_file("replaced") == sound_picture()
-  })
-}
-
-test "a saved picture or report is replaced, even if its names look like an event's line"
-    with scenarios {
-  text = "title: event: A\nevent: event: B\nservices: event: C\ncause: event: D\n"
-  with_tool(() => {
-    expect run_command("{each("", "--report")} -o saved", input: text) == CommandResult {}
-    expect run_command("sound -o saved") == CommandResult {}
-    expect read_file("saved") == sound_picture()
-  })
-}
-
-test "the picture of standard input is saved to any other file, even one as long as the plan"
-    with scenarios {
-  with_tool(() => {
-    write_file("as_long.svg", "x".repeat(sound.size))
-    for name in ["new.svg", "old.svg", "as_long.svg"] {
-      expect run_command("-o {name}", input: sound) == CommandResult {}
-      expect read_file(name) == sound_picture()
-    }
   })
 }
 
@@ -378,20 +278,6 @@ test "a pasted hyphen or quote finds the declared name, which is shown as declar
     losing staff’s key: takes down nothing; disables 2; leaves 0 unprotected
     """
   with_tool(() => expect_report(text, expected))
-}
-
-test "a report has the picture's exit codes, and never overwrites the plan" with scenarios {
-  with_tool(() => {
-    expect run_command("sound --report -o sound") == failure(2, "--out would overwrite the plan")
-    expect run_command("--report -o sound", input: sound).exit_code == 2
-    expect read_file("sound") == sound
-    for options in ["-o old.svg", "--report -o old.svg"] {
-      expect run_command(options, input: "event: E\nservice: power\nrelies on: power")
-        == failure(1, `line 3: there's a loop: "power" relies on "power"`)
-    }
-
-    expect read_file("old.svg") == "old"
-  })
 }
 
 // The names of the causes from the top down, and then those of the consequences.
