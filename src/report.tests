@@ -1,8 +1,182 @@
+import server/scenarios
 import ./picture
 import ./plan { RiskPath }
+import ./testing/command { expect_report, with_tool }
 import ./testing/model { others_down, would_disable }
 import ./testing/samples { plan_from }
 import ./testing/viewer { squeezed, view }
+
+test "a loss is followed through a chain" with scenarios {
+  text = """
+    event: A visitor can't get out
+    service: Phone line
+      relies on: INTERNET
+    service: internet
+      relies on: power
+    services: power, staff
+    safeguard: Push-to-exit button
+      relies on: power
+    safeguard: Help phone
+      relies on: phone line
+    safeguard: Crash bar
+    cause: The door lock jams
+      - Push-to-exit button
+      - Crash bar
+    cause: The timer locks up early
+      - Push-to-exit button
+      - Help phone
+    consequence: Shut in overnight
+      - Help phone
+    """
+  expected = """
+    2 of 3 paths flagged
+    cause: The timer locks up early: fails with power
+    consequence: Shut in overnight: fails with Phone line, internet, power
+    losing Phone line: takes down nothing; disables 2; leaves 1 unprotected
+    losing internet: takes down Phone line; disables 2; leaves 1 unprotected
+    losing power: takes down Phone line, internet; disables 1, 2; leaves 2 unprotected
+    losing staff: takes down nothing; disables nothing; leaves 0 unprotected
+    """
+  with_tool(() => expect_report(text, expected))
+}
+
+test "a backup on the same switchboard is no help" with scenarios {
+  text = """
+    event: Ammonia is released
+    services: switchboard, battery
+    service: mains
+      relies on: switchboard
+    service: generator
+      relies on: switchboard
+    safeguard: Ventilation
+      relies on any of: mains, generator
+    safeguard: Alarm
+      relies on any of: mains, generator, battery
+    consequence: Explosion
+      - Ventilation
+    consequence: Engineer is overcome
+      - Alarm
+    """
+  expected = """
+    1 of 2 paths flagged
+    consequence: Explosion: fails with switchboard
+    losing switchboard: takes down mains, generator; disables 1; leaves 1 unprotected
+    losing battery: takes down nothing; disables nothing; leaves 0 unprotected
+    losing mains: takes down nothing; disables nothing; leaves 0 unprotected
+    losing generator: takes down nothing; disables nothing; leaves 0 unprotected
+    """
+  with_tool(() => expect_report(text, expected))
+}
+
+test "a loss is followed through the backups of a service" with scenarios {
+  text = """
+    event: An intruder gets in
+    services: duct, mains, battery, guard
+    service: fiber
+      relies on: duct
+    service: copper
+      relies on: duct
+    service: network
+      relies on any of: fiber, copper
+      relies on: mains
+    safeguard: Alarm dialer
+      relies on any of: fiber, copper
+      relies on any of: mains, battery
+    safeguard: Watched cameras
+      relies on: guard, network
+    safeguard: Spare floodlight
+      relies on: mains
+    consequence: Theft
+      - Alarm dialer
+      - Watched cameras
+    """
+  expected = """
+    1 of 1 path flagged
+    consequence: Theft: fails with duct
+    losing duct: takes down fiber, copper, network; disables 1, 2; leaves 1 unprotected
+    losing mains: takes down network; disables 2, 3; leaves 0 unprotected
+    losing battery: takes down nothing; disables nothing; leaves 0 unprotected
+    losing guard: takes down nothing; disables 2; leaves 0 unprotected
+    losing fiber: takes down nothing; disables nothing; leaves 0 unprotected
+    losing copper: takes down nothing; disables nothing; leaves 0 unprotected
+    losing network: takes down nothing; disables 2; leaves 0 unprotected
+    """
+  with_tool(() => expect_report(text, expected))
+}
+
+test "the report has causes and then consequences, in the plan's order" with scenarios {
+  text = """
+    event: A visitor can't get out
+    services: power
+    safeguard: Door release
+      relies on: power
+    consequence: Panic
+    cause: The lock jams
+      - Door release
+    cause: Vandalism
+    cause: The timer fails
+      - Door release
+    """
+  expected = """
+    4 of 4 paths flagged
+    cause: The lock jams: fails with power
+    cause: Vandalism: no safeguards
+    cause: The timer fails: fails with power
+    consequence: Panic: no safeguards
+    losing power: takes down nothing; disables 1; leaves 2 unprotected
+    """
+  with_tool(() => expect_report(text, expected))
+}
+
+test "a pasted hyphen or quote finds the declared name, which is shown as declared" with scenarios {
+  text = """
+    event: A visitor is shut in
+    services: Wi-Fi, staff’s key
+    safeguard: Phone
+      relies on: Wi-Fi
+    safeguard: Push-to-exit button
+      relies on: wi\u{2011}fi, staff's key
+    safeguard: Bar
+    cause: Jam
+      - Phone
+      # - Bar
+      - Push\u{2013}to\u{2013}exit button
+    # cause: Fire
+    #   - Bar
+
+    consequence: תקלה במערכת UPS בלילה
+    """
+  expected = """
+    2 of 2 paths flagged
+    cause: Jam: fails with Wi-Fi
+    consequence: תקלה במערכת UPS בלילה: no safeguards
+    losing Wi-Fi: takes down nothing; disables 1, 2; leaves 1 unprotected
+    losing staff’s key: takes down nothing; disables 2; leaves 0 unprotected
+    """
+  with_tool(() => expect_report(text, expected))
+}
+
+test "an untidy plan gets a tidy report" with scenarios {
+  text =
+    "\u{feff}EVENT:Shut in\r\nCause:  Lock   jams\r\n\t-EXIT BUT\u{ad}TON\r\n\t- exit  button\r"
+      + "cause: Lock jams\u{2028}consequence: Pa\u{1b}nic\r\n- Exit button\r\n"
+      + "Safeguard: Exit button\r\nRelies   on: PHONE LINE, power, Power\r\n"
+      + "services: power, phone line\r\n"
+  expected = """
+    3 of 3 paths flagged
+    cause: Lock jams: fails with power, phone line
+    cause: Lock jams: no safeguards
+    consequence: Pa\u{fffd}nic: fails with power, phone line
+    losing power: takes down nothing; disables 1; leaves 2 unprotected
+    losing phone line: takes down nothing; disables 1; leaves 2 unprotected
+    """
+  with_tool(() => expect_report(text, expected))
+}
+
+test "a name is written as it was declared, apart from its control characters" {
+  named = Plan { event: "Event", causes: [RiskPath { name: "R&D <Caf\u{ad}é>\u{1b}[2K" }] }
+  expect write(named) == "1 of 1 path flagged\ncause: R&D <Caf\u{ad}é>\u{fffd}[2K: no safeguards\n"
+}
 
 test "the report is what a plain model says, line for line" (seed: u32) {
   sample = plan_from(seed)
@@ -67,9 +241,4 @@ test "the report says just what the picture's header, flags and key do" (seed: u
     for noun in ["safeguards", "safeguard", "paths", "path"] { entry = entry.replace(noun, "") }
     expect line == entry
   }
-}
-
-test "a name is written as it was declared, apart from its control characters" {
-  named = Plan { event: "Event", causes: [RiskPath { name: "R&D <Caf\u{ad}é>\u{1b}[2K" }] }
-  expect write(named) == "1 of 1 path flagged\ncause: R&D <Caf\u{ad}é>\u{fffd}[2K: no safeguards\n"
 }
