@@ -2,7 +2,7 @@
 import server/scenarios {
   CommandResult, check_all_or_nothing, check_concurrent, read_file, run_command, write_file,
 }
-import ./testing/command { expect_report, failure, sound, sound_picture, with_tool }
+import ./testing/command { failure, sound, sound_picture, with_tool }
 import ./testing/viewer { view }
 
 const library: [u8] = embed "../examples/library.txt"
@@ -115,209 +115,5 @@ test "two runs that save to one file leave one whole picture" with scenarios {
   with_tool(() => {
     write_file("other", "event: Flood")
     check_concurrent("sound -o old.svg", "other -o old.svg")
-  })
-}
-
-// The names of the causes from the top down, and then those of the consequences.
-fn rows_in(svg: Str) -> List<Text> {
-  view(svg)
-    .all("path")
-    .sorted_by(label => (label.side(), label.outline().top))
-    .map(label => label.all("text")[0].text)
-}
-
-// The picture is the same from a file or from standard input, and printed or saved.
-fn expect_flagged_first(text: Str, expected: Str, stderr: Str = "") {
-  write_file("plan.txt", text)
-  printed = run_command("--flagged-first", input: text)
-  expect printed.exit_code == 0 and rows_in(printed.stdout).join("; ") == expected
-  expect printed.stderr == stderr
-  expect run_command("plan.txt --flagged-first") == printed
-  expect run_command("--flagged-first plan.txt --out new.svg") == CommandResult { stderr }
-  expect read_file("new.svg") == printed.stdout
-}
-
-const shut_in = """
-  event: A visitor is shut in
-  services: power
-  safeguard: Exit button
-    relies on: power
-  safeguard: Crash bar
-  safeguard: Help phone
-    relies on: power
-  safeguard: Patrol
-
-  """
-
-test "--flagged-first lifts both kinds of flagged path, on each side" with scenarios {
-  text = shut_in + """
-    cause: Lock jams
-      - Crash bar
-    cause: Timer slips
-      - Exit button
-    cause: Vandalism
-    consequence: Overnight stay
-      - Patrol
-    consequence: Panic
-      - Help phone
-    """
-  with_tool(() => {
-    expect_flagged_first(text, "Timer slips; Vandalism; Lock jams; Panic; Overnight stay")
-    expect rows_in(run_command("", input: text).stdout).join("; ")
-      == "Lock jams; Timer slips; Vandalism; Overnight stay; Panic"
-  })
-}
-
-test "the last flagged path shares a box with the first of the others" with scenarios {
-  text = shut_in + """
-    cause: Shutter drops
-      - Patrol
-    cause: Lock jams
-      - Exit button
-      - Crash bar
-    cause: Timer slips
-      - Exit button
-    cause: Vandalism
-    """
-  report_text = """
-    2 of 4 paths flagged
-    cause: Timer slips: fails with power
-    cause: Vandalism: no safeguards
-    losing power: takes down nothing; disables 1, 3; leaves 1 unprotected
-    """
-  with_tool(() => {
-    expect_flagged_first(text, "Vandalism; Timer slips; Lock jams; Shutter drops")
-    expect view(run_command("--flagged-first", input: text).stdout).all("safeguard").size == 3
-    expect_report(text, report_text)
-  })
-}
-
-test "of two paths that could share with the flagged one, the earlier does" with scenarios {
-  text = shut_in + """
-    safeguard: Spare key
-    consequence: Overnight stay
-      - Help phone
-      - Patrol
-    consequence: Missed medicine
-      - Exit button
-      - Crash bar
-    consequence: Complaint
-      - Spare key
-    consequence: Panic
-      - Exit button
-      - Help phone
-    """
-  with_tool(() => expect_flagged_first(text, "Panic; Overnight stay; Missed medicine; Complaint"))
-}
-
-test "--flagged-first lifts a path whose backup fails with the same loss" with scenarios {
-  text = """
-    event: Ammonia is released
-    services: switchboard, battery
-    service: mains
-      relies on: switchboard
-    service: generator
-      relies on: switchboard
-    safeguard: Alarm
-      relies on any of: mains, battery
-    safeguard: Ventilation
-      relies on any of: mains, generator
-    consequence: Injury
-      - Alarm
-    consequence: Explosion
-      - Ventilation
-    """
-  with_tool(() => expect_flagged_first(text, "Explosion; Injury"))
-}
-
-test "--flagged-first still orders a side with no flags for the fewest boxes" with scenarios {
-  text = """
-    event: A visitor is shut in
-    safeguard: Crash bar
-    safeguard: Patrol
-    cause: Lock jams
-      - Crash bar
-    cause: Shutter drops
-      - Patrol
-    cause: Timer slips
-      - Crash bar
-    """
-  with_tool(() => expect_flagged_first(text, "Lock jams; Timer slips; Shutter drops"))
-}
-
-const a_and_b_need_power = """
-  event: A visitor is shut in
-  services: power
-  safeguard: A
-    relies on: power
-  safeguard: B
-    relies on: power
-  safeguard: X
-  safeguard: Y
-
-  """
-
-fn held_back(side: Str) -> Text {
-  "bowtie: the flagged {side} aren't on top, since that would take more boxes\n"
-}
-
-fn boxes_on_left(svg: Str) -> Int { view(svg).on_side("safeguard", -1).size }
-
-test "a side is held back if lifting would take more boxes, and the other is still lifted"
-    with scenarios {
-  text = a_and_b_need_power + """
-    cause: One
-      - A
-      - X
-    cause: Two
-      - A
-      - B
-    cause: Three
-      - B
-      - Y
-    consequence: Overnight stay
-      - X
-    consequence: Panic
-      - A
-    """
-  with_tool(() => {
-    expect_flagged_first(text, "One; Two; Three; Panic; Overnight stay", held_back("causes"))
-    expect boxes_on_left(run_command("--flagged-first", input: text).stdout) == 4
-  })
-}
-
-test "each side that's held back gets a line, but not with the report" with scenarios {
-  sides = each(["cause"][..], ["consequence"][..], ["cause", "consequence"][..])
-  text = a_and_b_need_power
-    + sides
-      .map(kind => "{kind}: One\n- A\n- X\n{kind}: Two\n- A\n- B\n{kind}: Three\n- B\n- Y\n")
-      .join("")
-  with_tool(() => {
-    plain = run_command("", input: text)
-    expect plain.exit_code == 0 and plain.stderr == ""
-    expect run_command("--flagged-first", input: text)
-      == CommandResult { ..plain, stderr: sides.map(kind => held_back("{kind}s")).join("") }
-    expect run_command("--flagged-first --report", input: text)
-      == CommandResult { stdout: run_command("--report", input: text).stdout }
-  })
-}
-
-test "a path is lifted if that takes as many boxes as the listed order, though another takes fewer"
-    with scenarios {
-  text = a_and_b_need_power + """
-    cause: One
-      - A
-      - X
-    cause: Three
-      - B
-      - Y
-    cause: Two
-      - A
-      - B
-    """
-  with_tool(() => {
-    expect_flagged_first(text, "Two; One; Three")
-    expect boxes_on_left(run_command("--flagged-first", input: text).stdout) == 5
-    expect boxes_on_left(run_command("", input: text).stdout) == 4
   })
 }

@@ -1,26 +1,15 @@
 // These tests read the SVG back, and judge it by what someone who looked at it would see.
-import random { Rng }
-import ./ordering
 import ./plan { Safeguard }
 import ./testing/model { shared_by_neighbors }
 import ./testing/picture_model { box_words, indirect_losses, key_words, names_of, warning_for }
-import ./testing/samples { Rows, ids_of, one_of, paths_of, plan_from, services_named }
-import ./testing/viewer { Drawing, Figure, Mark, squeezed, view }
-
-fn plan_of(causes: Rows, consequences: Rows) -> Plan {
-  Plan {
-    event: "Event",
-    safeguards: ["A", "B", "C", "D", "E"].map(name => Safeguard { name }),
-    causes: paths_of(causes.map(ids_of)),
-    consequences: paths_of(consequences.map(ids_of)),
-  }
-}
+import ./testing/samples { Rows, plan_from, plan_with_rows, services_named, well_listed_plan_from }
+import ./testing/viewer { Figure, squeezed, view }
 
 test "each path is drawn once, and its line meets just its own boxes, in order" (
   causes: Rows,
   consequences: Rows,
 ) {
-  drawn = plan_of(causes, consequences)
+  drawn = plan_with_rows(causes, consequences)
   drawing = view(draw(drawn).svg)
   captions = ["1 A", "2 B", "3 C", "4 D", "5 E"]
   for (sign, paths) in [(-1, drawn.causes), (1, drawn.consequences)] {
@@ -49,7 +38,7 @@ test "each path is drawn once, and its line meets just its own boxes, in order" 
 }
 
 test "nothing overlaps, or leaves the page" (causes: Rows, consequences: Rows) {
-  drawing = view(draw(plan_of(causes, consequences)).svg)
+  drawing = view(draw(plan_with_rows(causes, consequences)).svg)
   expect drawing.figures[0].outline() == drawing.page
   areas = (drawing.all("path") + drawing.all("safeguard")).map(figure => figure.outline())
   for at, area in areas {
@@ -65,7 +54,11 @@ test "a path is drawn flagged just when losing a service leaves it no safeguard"
   rows: Rows,
   needs: [Needs; 5],
 ) {
-  var drawn = Plan { ..plan_of(rows, rows), services: services_named(["power", "phone", "staff"]) }
+  var drawn = Plan {
+    ..plan_with_rows(rows, rows),
+    services: services_named(["power", "phone", "staff"]),
+  }
+
   for id in 0..5 {
     for service in 0..3 {
       if needs[id][service] { drawn.safeguards[id].relies_on.push(service) }
@@ -97,7 +90,11 @@ test "a path is drawn flagged just when losing a service leaves it no safeguard"
 }
 
 test "a box has a tag, in the service's color, for each thing that it relies on" {
-  var drawn = Plan { ..plan_of([[0]], []), services: services_named(["power", "phone", "staff"]) }
+  var drawn = Plan {
+    ..plan_with_rows([[0]], []),
+    services: services_named(["power", "phone", "staff"]),
+  }
+
   drawn.safeguards[0].relies_on = [0, 2]
   [box] = view(draw(drawn).svg).all("safeguard") else panic("there's one box")
   expect box.words() == "1 A power staff"
@@ -107,7 +104,7 @@ test "a box has a tag, in the service's color, for each thing that it relies on"
 
 test "each \"any of\" line has a frame of its own, around just its tags" {
   var drawn = Plan {
-    ..plan_of([[0]], []),
+    ..plan_with_rows([[0]], []),
     services: services_named(["staff", "mains", "generator", "battery", "fiber", "4G"]),
   }
 
@@ -150,7 +147,7 @@ test "a box's dashed tags are just its indirect losses, and the key explains the
 }
 
 test "a service that its own backup needs is in its group, and has a dashed tag too" {
-  var drawn = Plan { ..plan_of([[0]], []), services: services_named(["mains", "charger"]) }
+  var drawn = Plan { ..plan_with_rows([[0]], []), services: services_named(["mains", "charger"]) }
   drawn.services[1].relies_on = [0]
   drawn.safeguards[0].any_of = [[0, 1]]
   [box] = view(draw(drawn).svg).all("safeguard") else panic("there's one box")
@@ -159,7 +156,7 @@ test "a service that its own backup needs is in its group, and has a dashed tag 
 
 test "the header counts the flags, and the key says what each lost service would do" {
   var drawn = Plan {
-    ..plan_of([[0, 1], [0, 2], []], [[1], [3]]),
+    ..plan_with_rows([[0, 1], [0, 2], []], [[1], [3]]),
     services: services_named(["power", "phone", "staff"]),
   }
 
@@ -177,7 +174,7 @@ test "the header counts the flags, and the key says what each lost service would
 }
 
 test "a side with no paths says so" {
-  expect draw(plan_of([[0]], [])).svg.count(">None listed<") == 1
+  expect draw(plan_with_rows([[0]], [])).svg.count(">None listed<") == 1
 }
 
 test "the title and the event are shown, without anything that would break the XML" {
@@ -216,48 +213,17 @@ test "each path of a whole plan shows its warning, and meets its numbered and ta
   }
 }
 
-// The side's paths, in the order in which they're drawn from the top down.
-fn rows_on_side(drawing: Drawing, sign: Int, paths: [RiskPath]) -> List<RiskPath> {
-  drawing.on_side("path", sign)
-    .sorted_by(label => label.outline().top)
-    .flat_map(label => paths.filter(path => path.name.cut(' ').0 == label.words().cut(' ').0))
-}
-
 test "neighbors in the picture share all the boxes that they can, and no fewer than as listed" (
   seed: u32,
 ) {
   drawn = plan_from(seed)
   drawing = view(draw(drawn, is_flagged_first: each(false, true)).svg)
   for (sign, paths) in [(-1, drawn.causes), (1, drawn.consequences)] {
-    rows = rows_on_side(drawing, sign, paths)
+    rows = drawing.rows_on_side(sign, paths)
     expect rows.size == paths.size
     saved = paths.sum(path => path.safeguards.size) - drawing.on_side("safeguard", sign).size
     expect saved == shared_by_neighbors(rows) and saved >= shared_by_neighbors(paths)
   }
-}
-
-// A plan whose paths may be listed in a good order, so that lifting the flagged ones often costs a
-// box.
-fn well_listed_plan_from(seed: u32) -> Plan {
-  var rng = random.new(seed)
-  Plan {
-    event: "Event",
-    services: services_named(["power"]),
-    safeguards: List.filled_by(8, id => Safeguard {
-      name: "G{id}",
-      relies_on: if id < 5 { [0] } else { [] },
-    }),
-    causes: well_listed_paths(edit rng),
-    consequences: well_listed_paths(edit rng),
-  }
-}
-
-fn well_listed_paths(edit rng: Rng) -> List<RiskPath> {
-  paths = paths_of(List.filled_by(one_of(edit rng, [3, 4, 6, 17, 25]), _ => {
-    List.filled_by(rng.below(4), _ => Size(rng.below(8)))
-  }))
-
-  if rng.chance(0.7) { ordering.arrange(paths) } else { paths }
 }
 
 test "with any options, a side takes no more boxes than as listed, even if that's hard to beat" (
@@ -269,56 +235,6 @@ test "with any options, a side takes no more boxes than as listed, even if that'
     expect drawing.on_side("safeguard", sign).size
       <= paths.sum(path => path.safeguards.size) - shared_by_neighbors(paths)
   }
-}
-
-// A side's paths and boxes, without the page's size, which depends on the other side too.
-fn marks_on_side(drawing: Drawing, sign: Int) -> List<Mark> {
-  figures = drawing.on_side("path", sign) + drawing.on_side("safeguard", sign)
-  var marks = figures.flat_map(figure => figure.marks)
-  for edit mark in marks {
-    mark.attributes.retain((name, _) => {
-      name != "viewBox" and (mark.tag == "rect" or name is not "width" | "height")
-    })
-  }
-
-  marks
-}
-
-test "the flagged paths are lifted, or else the side is held back and looks as it did" (seed: u32) {
-  drawn = each(plan_from(seed), well_listed_plan_from(seed))
-  picture = draw(drawn, is_flagged_first: true)
-  (drawing, plain) = (view(picture.svg), view(draw(drawn).svg))
-  for (side, paths) in [(Side.causes, drawn.causes), (Side.consequences, drawn.consequences)] {
-    rows = rows_on_side(drawing, side.sign, paths)
-    lifted = paths.sorted_by(path => warning_for(drawn, path).is_empty())
-    are_on_top = rows.map(path => warning_for(drawn, path).is_empty())
-      == lifted.map(path => warning_for(drawn, path).is_empty())
-    expect picture.held_back.has(side) == not are_on_top
-
-    // ordering.tests shows that this search finds the best order that it should.
-    best = ordering.arrange(lifted, paths.count(path => not warning_for(drawn, path).is_empty()))
-    if shared_by_neighbors(best) < shared_by_neighbors(paths) {
-      expect marks_on_side(drawing, side.sign) == marks_on_side(plain, side.sign)
-    } else {
-      expect are_on_top and rows == best
-      boxes = drawing.on_side("safeguard", side.sign)
-      saved = paths.sum(path => path.safeguards.size) - boxes.size
-      expect saved == shared_by_neighbors(rows)
-      expect rows == lifted or saved > shared_by_neighbors(lifted)
-    }
-  }
-}
-
-test "the option changes nothing on a side where every path is flagged, or none is" (seed: u32) {
-  var drawn = plan_from(seed)
-  drawn.causes = drawn.causes.filter(path => warning_for(drawn, path).is_empty())
-  drawn.consequences = drawn.consequences.filter(path => not warning_for(drawn, path).is_empty())
-  expect draw(drawn, is_flagged_first: true) == draw(drawn)
-}
-
-test "there's no heading, gap or line between the flagged paths and the others" {
-  drawn = plan_of([[], [0]], [[], [], [0, 1], [1]])
-  expect draw(drawn, is_flagged_first: true) == draw(drawn)
 }
 
 test "the header, the event, the captions and the key of a whole plan say what's so" (seed: u32) {

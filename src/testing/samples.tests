@@ -1,5 +1,6 @@
 // Generated paths and plans, for the tests of several modules.
 import random { Rng }
+import ../ordering
 import ../plan { Plan, RiskPath, Safeguard, SafeguardId, Service }
 
 // With so few safeguards, generated paths often share them, cross and repeat.
@@ -12,6 +13,16 @@ pub fn ids_of(row: Row) -> List<SafeguardId> { row.map(id => Size(id)) }
 // Each path is named by its position.
 pub fn paths_of(rows: [List<SafeguardId>]) -> List<RiskPath> {
   List.filled_by(rows.size, at => RiskPath { name: "{at}", safeguards: rows[at] })
+}
+
+// A plan with the five safeguards A to E, and no services.
+pub fn plan_with_rows(causes: Rows, consequences: Rows) -> Plan {
+  Plan {
+    event: "Event",
+    safeguards: ["A", "B", "C", "D", "E"].map(name => Safeguard { name }),
+    causes: paths_of(causes.map(ids_of)),
+    consequences: paths_of(consequences.map(ids_of)),
+  }
 }
 
 pub fn services_named(names: [Text]) -> List<Service> { names.map(name => Service { name }) }
@@ -54,6 +65,30 @@ pub fn plan_from(seed: u32) -> Plan {
   plan.causes = paths_from(edit rng, "Cause", plan.safeguards.size, max_words)
   plan.consequences = paths_from(edit rng, "Harm", plan.safeguards.size, max_words)
   plan
+}
+
+// A plan whose paths may be listed in a good order, so that lifting the flagged ones often costs a
+// box.
+pub fn well_listed_plan_from(seed: u32) -> Plan {
+  var rng = random.new(seed)
+  Plan {
+    event: "Event",
+    services: services_named(["power"]),
+    safeguards: List.filled_by(8, id => Safeguard {
+      name: "G{id}",
+      relies_on: if id < 5 { [0] } else { [] },
+    }),
+    causes: well_listed_paths(edit rng),
+    consequences: well_listed_paths(edit rng),
+  }
+}
+
+fn well_listed_paths(edit rng: Rng) -> List<RiskPath> {
+  paths = paths_of(List.filled_by(one_of(edit rng, [3, 4, 6, 17, 25]), _ => {
+    List.filled_by(rng.below(4), _ => Size(rng.below(8)))
+  }))
+
+  if rng.chance(0.7) { ordering.arrange(paths) } else { paths }
 }
 
 fn groups_from(edit rng: Rng, choices: [Size], max_groups: Int) -> List<List<Size>> {

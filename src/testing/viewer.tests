@@ -1,5 +1,6 @@
 // Reads an SVG as a viewer would, for the tests of the picture. It shares no code with the drawing,
 // and panics at anything that it doesn't understand, so that nothing is passed over.
+import ../plan { RiskPath }
 import ./arial
 
 // A rect, circle, path or text. It has its own attributes, and those of the groups around it.
@@ -106,6 +107,14 @@ pub fn Figure.side(self) -> Int {
   if @class is "path" | "safeguard" { return @outline().left.sign() }
   if @is_cloth() { return @marks[0].route().sum(point => point.x).sign() }
   @marks[0].origin.x.sign()
+}
+
+// The side's paths, in the order in which they're drawn from the top down. Each is known by the
+// first word of its name.
+pub fn Drawing.rows_on_side(self, sign: Int, paths: [RiskPath]) -> List<RiskPath> {
+  @on_side("path", sign)
+    .sorted_by(label => label.outline().top)
+    .flat_map(label => paths.filter(path => path.name.cut(' ').0 == label.words().cut(' ').0))
 }
 
 pub fn Figure.is_cloth(self) -> Bool { @class == "" and @marks[0].tag == "path" }
