@@ -1,14 +1,14 @@
 // These tests judge whether everything on a picture can be read: that nothing spills out of its
 // box, is cut off by the page, or is hidden by something else.
 import random
-import ./testing/arial
 import ./picture
 import ./plan { Plan, RiskPath, Safeguard }
-import ./testing/samples { one_of, plan_from, services_named }
+import ./testing/arial
+import ./testing/samples { SmallPlan, one_of, plan_from, services_named }
 import ./testing/viewer { Area, Figure, Mark, Point, around, contrast, view }
 
-test "everything on a generated plan's picture can be read" (seed: u32) {
-  expect_legible(plan_from(seed))
+test "everything on a generated plan's picture can be read" (seed: u32, small: SmallPlan) {
+  expect_legible(each(plan_from(seed), small.without_services()))
 }
 
 type Part = title | event | service | backup | safeguard | path | unused_safeguard

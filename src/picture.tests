@@ -2,91 +2,84 @@
 import ./plan { Safeguard }
 import ./testing/model { shared_by_neighbors }
 import ./testing/picture_model { box_words, indirect_losses, key_words, names_of, warning_for }
-import ./testing/samples { Rows, plan_from, plan_with_rows, services_named, well_listed_plan_from }
+import ./testing/samples {
+  SmallPlan, plan_from, plan_with_rows, services_named, well_listed_plan_from,
+}
 import ./testing/viewer { Figure, squeezed, view }
 
-test "each path is drawn once, and its line meets just its own boxes, in order" (
-  causes: Rows,
-  consequences: Rows,
-) {
-  drawn = plan_with_rows(causes, consequences)
-  drawing = view(draw(drawn).svg)
-  captions = ["1 A", "2 B", "3 C", "4 D", "5 E"]
+// Each path is drawn once, with its warning, and its line meets just its own numbered and tagged
+// boxes, in order. Texts are compared after `tidy`.
+fn expect_paths_shown(drawn: Plan, tidy: fn(Str) -> Text) {
+  drawing = view(draw(drawn, is_flagged_first: each(false, true)).svg)
   for (sign, paths) in [(-1, drawn.causes), (1, drawn.consequences)] {
     labels = drawing.on_side("path", sign)
-    boxes = drawing.on_side("safeguard", sign)
+    boxes = drawing.on_side("safeguard", sign).sorted_by(box => box.outline().left)
     expect labels.size == paths.size
     for path in paths {
-      label = labels.first_where(figure => figure.words().cut(' ').0 == path.name)
-        else panic("a path is missing")
-      route = label.all("path")[0].route()
-      y = label.outline().center().y
-      expect route[0] == label.outline().center() and route[1].y == y
-      met = boxes
-        .filter(box => box.outline().top <= y <= box.outline().bottom)
-        .sorted_by(box => box.outline().left)
-      expect met.map(box => box.words()).join(", ")
-        == path.safeguards.map(id => captions[id]).join(", ")
+      warning = warning_for(drawn, path)
+      label = labels.first_where(figure => tidy(figure.words()) == tidy("{path.name} {warning}"))
+        else panic("no label says just the path's name and its warning")
+      line = label.all("path")[0]
+      is_flagged = not warning.is_empty()
+      expect label.has_flag() == is_flagged
+      expect (label.all("rect")[0].get("fill") == palette.alarm) == is_flagged
+      expect (line.get("stroke") == palette.alarm) == is_flagged
 
-      // The line only bends once it's clear of every box.
-      bend = route[1].x
-      expect boxes.all(
-        box => min(box.outline().left.abs(), box.outline().right.abs()) >= bend * sign > 0
-      )
+      y = line.route()[0].y
+      met = boxes.filter(box => box.outline().top <= y <= box.outline().bottom)
+      expect met.map(box => tidy(box.words()))
+        == path.safeguards.map(id => tidy(box_words(drawn, id)))
     }
   }
 }
 
-test "nothing overlaps, or leaves the page" (causes: Rows, consequences: Rows) {
-  drawing = view(draw(plan_with_rows(causes, consequences)).svg)
-  expect drawing.figures[0].outline() == drawing.page
-  areas = (drawing.all("path") + drawing.all("safeguard")).map(figure => figure.outline())
-  for at, area in areas {
-    expect drawing.page.surrounds(area)
-    expect not areas[..at].any(other => other.touches(area))
-  }
+test "each path of a whole plan shows its warning, and meets just its own boxes" (seed: u32) {
+  expect_paths_shown(plan_from(seed), squeezed)
 }
 
-// Which of three services a safeguard relies on.
-type Needs = [Bool; 3]
+test "each path of a small plan does so too, word for word" (small: SmallPlan) {
+  drawn = each(small.without_services(), small.with_services())
+  expect_paths_shown(drawn, text => Text(text.trim()))
+}
 
-test "a path is drawn flagged just when losing a service leaves it no safeguard" (
-  rows: Rows,
-  needs: [Needs; 5],
+test "a side with no paths says so" {
+  expect draw(plan_with_rows([[0]], [])).svg.count(">None listed<") == 1
+}
+
+test "neighbors in the picture share all the boxes that they can, and no fewer than as listed" (
+  seed: u32,
 ) {
-  var drawn = Plan {
-    ..plan_with_rows(rows, rows),
-    services: services_named(["power", "phone", "staff"]),
+  drawn = plan_from(seed)
+  drawing = view(draw(drawn, is_flagged_first: each(false, true)).svg)
+  for (sign, paths) in [(-1, drawn.causes), (1, drawn.consequences)] {
+    rows = drawing.rows_on_side(sign, paths)
+    expect rows.size == paths.size
+    saved = paths.sum(path => path.safeguards.size) - drawing.on_side("safeguard", sign).size
+    expect saved == shared_by_neighbors(rows) and saved >= shared_by_neighbors(paths)
+  }
+}
+
+test "with any options, a side takes no more boxes than as listed, even if that's hard to beat" (
+  seed: u32,
+) {
+  drawn = well_listed_plan_from(seed)
+  drawing = view(draw(drawn, is_flagged_first: each(false, true)).svg)
+  for (sign, paths) in [(-1, drawn.causes), (1, drawn.consequences)] {
+    expect drawing.on_side("safeguard", sign).size
+      <= paths.sum(path => path.safeguards.size) - shared_by_neighbors(paths)
+  }
+}
+
+test "every box is drawn with its own number, even past a thousand" {
+  ids = List.filled_by(1100, id => Size(id))
+  drawn = Plan {
+    event: "Event",
+    safeguards: ids.map(id => Safeguard { name: "G{id}" }),
+    causes: [RiskPath { name: "Cause", safeguards: ids }],
   }
 
-  for id in 0..5 {
-    for service in 0..3 {
-      if needs[id][service] { drawn.safeguards[id].relies_on.push(service) }
-    }
-  }
-
-  labels = view(draw(drawn).svg).all("path")
-  for at, row in rows {
-    var fatal = List<Text>()
-    for lost, service in drawn.services {
-      if row.count(id => not needs[id][lost]) == 0 { fatal.push(service.name) }
-    }
-
-    caption = if row.is_empty() {
-      "{at} No safeguards"
-    } else if fatal.is_empty() {
-      "{at}"
-    } else {
-      "{at} Every safeguard relies on {fatal.join(" ")}"
-    }
-
-    on_both_sides = labels.filter(label => label.words() == caption)
-    expect on_both_sides.size == 2
-    for label in on_both_sides {
-      expect label.has_flag() == not fatal.is_empty()
-      expect (label.all("path")[0].get("stroke") == palette.alarm) == not fatal.is_empty()
-    }
-  }
+  boxes = view(draw(drawn).svg).all("safeguard").sorted_by(box => box.outline().left)
+  expect boxes.map(box => box.words()) == ids.map(id => "{id + 1} G{id}")
 }
 
 test "a box has a tag, in the service's color, for each thing that it relies on" {
@@ -173,68 +166,12 @@ test "the header counts the flags, and the key says what each lost service would
   ]
 }
 
-test "a side with no paths says so" {
-  expect draw(plan_with_rows([[0]], [])).svg.count(">None listed<") == 1
-}
-
 test "the title and the event are shown, without anything that would break the XML" {
   svg = draw(Plan { title: "Q&A\u{1}", event: "</title>" }).svg
   expect svg.contains(">Q&amp;A\u{fffd}</text>")
   expect view(svg).all("event").map(knot => knot.words()) == ["</title>"]
   expect svg.count("</title>") == 1
   expect svg.contains("<title>Bow tie risk diagram: &lt;/title&gt;</title>")
-}
-
-test "each path of a whole plan shows its warning, and meets its numbered and tagged boxes" (
-  seed: u32,
-) {
-  drawn = plan_from(seed)
-  drawing = view(draw(drawn, is_flagged_first: each(false, true)).svg)
-  for (sign, paths) in [(-1, drawn.causes), (1, drawn.consequences)] {
-    labels = drawing.on_side("path", sign)
-    boxes = drawing.on_side("safeguard", sign).sorted_by(box => box.outline().left)
-    expect labels.size == paths.size
-    for path in paths {
-      warning = warning_for(drawn, path)
-      label = labels.first_where(
-        figure => squeezed(figure.words()) == squeezed(path.name + warning)
-      ) else panic("no label says just the path's name and its warning")
-      line = label.all("path")[0]
-      is_flagged = not warning.is_empty()
-      expect label.has_flag() == is_flagged
-      expect (label.all("rect")[0].get("fill") == palette.alarm) == is_flagged
-      expect (line.get("stroke") == palette.alarm) == is_flagged
-
-      y = line.route()[0].y
-      met = boxes.filter(box => box.outline().top <= y <= box.outline().bottom)
-      expect met.map(box => squeezed(box.words()))
-        == path.safeguards.map(id => squeezed(box_words(drawn, id)))
-    }
-  }
-}
-
-test "neighbors in the picture share all the boxes that they can, and no fewer than as listed" (
-  seed: u32,
-) {
-  drawn = plan_from(seed)
-  drawing = view(draw(drawn, is_flagged_first: each(false, true)).svg)
-  for (sign, paths) in [(-1, drawn.causes), (1, drawn.consequences)] {
-    rows = drawing.rows_on_side(sign, paths)
-    expect rows.size == paths.size
-    saved = paths.sum(path => path.safeguards.size) - drawing.on_side("safeguard", sign).size
-    expect saved == shared_by_neighbors(rows) and saved >= shared_by_neighbors(paths)
-  }
-}
-
-test "with any options, a side takes no more boxes than as listed, even if that's hard to beat" (
-  seed: u32,
-) {
-  drawn = well_listed_plan_from(seed)
-  drawing = view(draw(drawn, is_flagged_first: each(false, true)).svg)
-  for (sign, paths) in [(-1, drawn.causes), (1, drawn.consequences)] {
-    expect drawing.on_side("safeguard", sign).size
-      <= paths.sum(path => path.safeguards.size) - shared_by_neighbors(paths)
-  }
 }
 
 test "the header, the event, the captions and the key of a whole plan say what's so" (seed: u32) {
@@ -258,16 +195,4 @@ test "the header, the event, the captions and the key of a whole plan say what's
     here = notes[1..].filter(note => note.side() == sign).map(note => note.words())
     expect here.join(", ") == if listed.is_empty() { "{caption}, None listed" } else { caption }
   }
-}
-
-test "every box is drawn with its own number, even past a thousand" {
-  ids = List.filled_by(1100, id => Size(id))
-  drawn = Plan {
-    event: "Event",
-    safeguards: ids.map(id => Safeguard { name: "G{id}" }),
-    causes: [RiskPath { name: "Cause", safeguards: ids }],
-  }
-
-  boxes = view(draw(drawn).svg).all("safeguard").sorted_by(box => box.outline().left)
-  expect boxes.map(box => box.words()) == ids.map(id => "{id + 1} G{id}")
 }

@@ -1,12 +1,13 @@
 // These tests judge the lines and the outline of a picture: that it's a bow, tied at the event.
 import ./picture
-import ./testing/samples { plan_from }
+import ./testing/samples { SmallPlan, plan_from }
 import ./testing/viewer { Point, view }
 
 test "each line runs level from its label past every box, and then bends in to the event" (
   seed: u32,
+  small: SmallPlan,
 ) {
-  drawing = view(picture.draw(plan_from(seed)).svg)
+  drawing = view(picture.draw(each(plan_from(seed), small.without_services())).svg)
   [knot] = drawing.all("event") else panic("there's one event")
   circle = knot.all("circle")[0]
   expect circle.origin == Point { x: 0, y: 0 }

@@ -25,6 +25,26 @@ pub fn plan_with_rows(causes: Rows, consequences: Rows) -> Plan {
   }
 }
 
+// A plan with short names, which shrinks well when a test fails.
+pub data SmallPlan {
+  causes: Rows,
+  consequences: Rows,
+  needs: [[Bool; 3]; 5],  // Which of three services each safeguard relies on.
+}
+
+pub fn SmallPlan.without_services(self) -> Plan { plan_with_rows(@causes, @consequences) }
+
+pub fn SmallPlan.with_services(self) -> Plan {
+  var plan = Plan { ..@without_services(), services: services_named(["power", "phone", "staff"]) }
+  for id, edit safeguard in plan.safeguards {
+    for service, is_needed in @needs[id] {
+      if is_needed { safeguard.relies_on.push(service) }
+    }
+  }
+
+  plan
+}
+
 pub fn services_named(names: [Text]) -> List<Service> { names.map(name => Service { name }) }
 
 // A whole plan, which may have long names, long paths and more services than there are colors.
