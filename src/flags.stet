@@ -86,6 +86,6 @@ pub fn exposed_counts(losses: Losses) -> List<Int> {
   counts
 }
 
-spec fn is_exposed(path: RiskPath, plan: Plan, lost: ServiceId) -> Bool {
+pub spec fn is_exposed(path: RiskPath, plan: Plan, lost: ServiceId) -> Bool {
   path.safeguards.size > 0 and all_rely_on(path, plan, lost)
 }

@@ -1,10 +1,10 @@
 // The key below the bow tie, which says what relies on each service and what losing it would do.
 import markup
 import ./card { Card }
-import ./flags { exposed_counts }
+import ./impact { Impact, impacts_of }
 import ./losses { Losses }
 import ./palette
-import ./plan { Plan, SafeguardId, ServiceId, number_of }
+import ./plan { Plan, SafeguardId, number_of }
 
 const entry_width = 290
 const gap = 24
@@ -32,26 +32,15 @@ pub fn draw_key(losses: Losses, left: Int, top: Int, width: Int) -> KeyPicture {
 
 fn entries_for(losses: Losses) -> List<Card> {
   plan = losses.plan
-  (downed, disabled) = (losses.downed_services(), losses.disabled_safeguards())
-  exposed_paths = exposed_counts(losses)
   used = Set.of(plan.paths().flat_map(path => path.safeguards))
-  var entries = List.filled_by(
-    plan.services.size,
-    id => service_entry(plan, id, downed[id], disabled[id], exposed_paths[id]),
-  )
+  var entries = impacts_of(losses).map(impact => service_entry(plan, impact))
   if used.any(id => not losses.disabling_indirectly(id).is_empty()) { entries.push(dashed_entry()) }
   if used.size < plan.safeguards.size { entries.push(unused_entry(plan, used)) }
   entries
 }
 
-fn service_entry(
-  plan: Plan,
-  service: ServiceId,
-  downed: [ServiceId],
-  safeguards: [SafeguardId],
-  exposed_paths: Int,
-) -> Card {
-  numbers = safeguards.map(id => "{number_of(id)}")
+fn service_entry(plan: Plan, impact: Impact) -> Card {
+  numbers = impact.disabled.map(id => "{number_of(id)}")
   disabled = match numbers {
     [] => "nothing"
     [number] => "safeguard {number}"
@@ -59,12 +48,12 @@ fn service_entry(
   }
 
   var card = Card(entry_width)
-  card.add_tags(plan, [service])
-  if downed.is_empty() {
+  card.add_tags(plan, [impact.lost])
+  if impact.downed.is_empty() {
     card.add_text("Losing it disables {disabled}", :body, palette.ink)
   } else {
     var parts = List<Str>()
-    for id in downed {
+    for id in impact.downed {
       parts.push(if parts.is_empty() { "Losing it takes down " } else { ", " })
       parts.push(plan.services[id].name)
     }
@@ -73,9 +62,9 @@ fn service_entry(
     card.add_text("and disables {disabled}", :body, palette.ink)
   }
 
-  if exposed_paths > 0 {
+  if impact.exposed_paths > 0 {
     card.add_text(
-      "and leaves {exposed_paths.with_noun("path", "paths")} unprotected",
+      "and leaves {impact.exposed_paths.with_noun("path", "paths")} unprotected",
       :name,
       palette.alarm,
     )

@@ -22,7 +22,7 @@ spec fn has_failed(services: [Service], dependent: Dependent, lost: Int, steps: 
 
 // These let a loss spread for as many steps as there are services. The claims on Losses show that
 // more steps would change nothing.
-spec fn is_taken_down(plan: Plan, lost: Int, id: ServiceId) -> Bool {
+pub spec fn is_taken_down(plan: Plan, lost: Int, id: ServiceId) -> Bool {
   id < plan.services.size and is_down(plan.services, id, lost, plan.services.size)
 }
 

@@ -1,6 +1,7 @@
 // Puts the picture's flags and key into text, for the minutes.
 import unicode
-import ./flags { exposed_counts, flag_for, summary }
+import ./flags { flag_for, summary }
+import ./impact { Impact, impacts_of }
 import ./losses { Losses }
 import ./plan { Plan, ServiceId, number_of }
 
@@ -19,17 +20,14 @@ pub fn write(plan: Plan) -> Text {
     }
   }
 
-  (downed, disabled) = (losses.downed_services(), losses.disabled_safeguards())
-  exposed_paths = exposed_counts(losses)
-  for lost, service in plan.services {
-    numbers = disabled[lost].map(id => "{number_of(id)}")
-    lines.push(
-      "losing {service.name}: takes down {names_of(plan, downed[lost])}; "
-        + "disables {list_of(numbers)}; leaves {exposed_paths[lost].with_commas()} unprotected"
-    )
-  }
-
+  for impact in impacts_of(losses) { lines.push(line_for(plan, impact)) }
   lines.map(line => "{without_controls(line)}\n").join("")
+}
+
+fn line_for(plan: Plan, impact: Impact) -> Text {
+  numbers = impact.disabled.map(id => "{number_of(id)}")
+  "losing {plan.services[impact.lost].name}: takes down {names_of(plan, impact.downed)}; "
+    + "disables {list_of(numbers)}; leaves {impact.exposed_paths.with_commas()} unprotected"
 }
 
 fn names_of(plan: Plan, services: [ServiceId]) -> Text {
