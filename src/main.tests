@@ -7,6 +7,8 @@ import ./testing/viewer { view }
 
 const library: [u8] = embed "../examples/library.txt"
 const plant: [u8] = embed "../examples/plant.txt"
+const arabic: [u8] = embed "testing/arabic.txt"
+const arabic_picture: [u8] = embed "testing/arabic.svg"
 
 test "prints the picture of a file or of standard input" with scenarios {
   with_tool(() => {
@@ -49,6 +51,13 @@ test "the last safeguard of a long path decides its flag" with scenarios {
     expect flagged_in(run_command("", input: powered).stdout)
       == ["Jam Every safeguard relies on power"]
     expect flagged_in(run_command("", input: powered + "- Bar").stdout).is_empty()
+  })
+}
+
+// This pins the widths and the line breaks, which the other tests only judge by whether words fit.
+test "a plan with Arabic names and long words is drawn exactly as agreed" with scenarios {
+  with_tool(() => {
+    expect run_command("", input: arabic) == CommandResult { stdout: arabic_picture.utf8_lossy() }
   })
 }
 
