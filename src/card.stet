@@ -1,4 +1,5 @@
-// Text and tags that are stacked in a column, so that its height is known before it's placed.
+// A card stacks blocks of text and tags in a column, so that its height is known before it's
+// placed. The blocks can be measured first, to choose its width.
 import markup
 import ./direction
 import ./lettering { Style }
@@ -14,78 +15,121 @@ pub table Alignment | anchor: Str {
   center            | "middle"
 }
 
-pub type Card {
-  pub readonly width: Int,
-  pub readonly height: Int = 0,
-  pub readonly needed_width: Int,  // More than `width` if an ordinary word had to be cut.
-  alignment: Alignment,
-  parts: List<Html> = [],
-}
-
-pub fn Card.new(width: Int, alignment: Alignment = :left) -> Card {
-  Card { width, needed_width: width, alignment }
-}
-
-// Adds one name, or English text that has none.
-pub fn Card.add_text(edit self, text: Str, style: Style, color: Str) {
-  @add_sentence([text], style, color)
-}
-
-// Each name has to be a part by itself, since it has its own direction.
-pub fn Card.add_sentence(edit self, parts: [Str], style: Style, color: Str) {
-  if @height > 0 { @height += paragraph_gap }
-  x = if @alignment is :center { @width / 2 } else { 0 }
-  lines = @wrap(parts, style)
-  @parts.push(paragraph(lines, x, @height, style, color))
-  @height += lines.size * style.line_height()
-}
-
-// Adds a colored tag for each service.
-pub fn Card.add_tags(edit self, plan: Plan, services: [ServiceId]) {
-  @add_items(services.map(id => tag(plan, id)))
-}
-
-// Adds tags with a dashed edge, which still shows when the picture is printed in gray.
-pub fn Card.add_dashed_tags(edit self, plan: Plan, services: [ServiceId]) {
-  @add_items(services.map(id => Item {
-    ..tag(plan, id),
-    look: :dashed_tag(palette.of_service(id)),
-  }))
-}
-
-// Adds a dashed tag that stands for no service.
-pub fn Card.add_dashed_sample(edit self, text: Str) {
-  @add_items([Item { text, look: :dashed_tag(palette.paper) }])
-}
-
-// Adds the services' tags, joined by "or", in a frame that sets them apart from any others.
-pub fn Card.add_group(edit self, plan: Plan, services: [ServiceId]) {
-  var inside = Card(@width - 2 * tag_gap)
-  inside.add_items(services.flat_map(id => [Item { text: "or", look: :word }, tag(plan, id)])[1..])
-  (top, height) = (@height + tag_gap, inside.height + tag_gap)
-  @parts.push("""
-    <rect class='group' x='0' y='{top}' width='{@width}' height='{height}' rx='5'
-      fill='{palette.paper}' stroke='{palette.line}'/>{inside.draw(tag_gap, top)}
-    """)
-  @height = top + height
-  @needed_width = max(@needed_width, inside.needed_width + 2 * tag_gap)
-}
+pub type Block =
+  | words(parts: List<Text>, style: Style, color: Text)
+  | items(List<Item>)
+  | framed_items(List<Item>)
 
 // A tag, or a word between two tags.
 data Item { text: Text, look: Look }
 
 type Look = word | tag(color: Text) | dashed_tag(color: Text)
 
+// One name, or English text that has none.
+pub fn Block.text(text: Str, style: Style, color: Str) -> Block { :words([text], style, color) }
+
+// Each name has to be a part by itself, since it has its own direction.
+pub fn Block.sentence(take parts: List<Text>, style: Style, color: Str) -> Block {
+  :words(parts, style, color)
+}
+
+// A colored tag for each service.
+pub fn Block.tags(plan: Plan, services: [ServiceId]) -> Block {
+  :items(services.map(id => tag(plan, id)))
+}
+
+// Tags with a dashed edge, which still shows when the picture is printed in gray.
+pub fn Block.dashed_tags(plan: Plan, services: [ServiceId]) -> Block {
+  :items(services.map(id => Item { ..tag(plan, id), look: :dashed_tag(palette.of_service(id)) }))
+}
+
+// A dashed tag that stands for no service.
+pub fn Block.dashed_sample(text: Str) -> Block {
+  :items([Item { text, look: :dashed_tag(palette.paper) }])
+}
+
+// The services' tags, joined by "or", in a frame that sets them apart from any others.
+pub fn Block.group(plan: Plan, services: [ServiceId]) -> Block {
+  :framed_items(services.flat_map(id => [Item { text: "or", look: :word }, tag(plan, id)])[1..])
+}
+
 fn tag(plan: Plan, id: ServiceId) -> Item {
   Item { text: plan.services[id].name, look: :tag(palette.of_service(id)) }
+}
+
+fn Item.padding(self) -> Int {
+  if @look is :word { 0 } else { tag_padding }
+}
+
+// The least width, from `min_width` up, at which a card keeps each ordinary word of the blocks
+// whole.
+pub fn width_for_blocks(blocks: [Block], min_width: Int) -> Int {
+  var width = min_width
+  for block in blocks {
+    width = match block {
+      :words(parts, style, _) => style.width_for_words(parts.join(""), width)
+      :items(items) => width_for_items(items, width)
+      :framed_items(items) => width_for_items(items, width - 2 * tag_gap) + 2 * tag_gap
+    }
+  }
+
+  width
+}
+
+fn width_for_items(items: [Item], min_width: Int) -> Int {
+  var width = min_width
+  for item in items {
+    width = Style.small.width_for_words(item.text, width - 2 * item.padding()) + 2 * item.padding()
+  }
+
+  width
+}
+
+pub type Card {
+  pub readonly width: Int,
+  pub readonly height: Int = 0,
+  alignment: Alignment,
+  parts: List<Html> = [],
+}
+
+pub fn Card.new(blocks: [Block], width: Int, alignment: Alignment = :left) -> Card {
+  var card = Card { width, alignment }
+  for block in blocks {
+    match block {
+      :words(parts, style, color) => card.add_words(parts, style, color)
+      :items(items) => card.add_items(items)
+      :framed_items(items) => card.add_framed_items(items)
+    }
+  }
+
+  card
+}
+
+fn Card.add_words(edit self, parts: [Text], style: Style, color: Str) {
+  if @height > 0 { @height += paragraph_gap }
+  x = if @alignment is :center { @width / 2 } else { 0 }
+  lines = wrap(parts, style, @width)
+  @parts.push(paragraph(lines, x, @height, style, color))
+  @height += lines.size * style.line_height()
+}
+
+fn Card.add_framed_items(edit self, items: [Item]) {
+  var inside = Card([], @width - 2 * tag_gap)
+  inside.add_items(items)
+  (top, height) = (@height + tag_gap, inside.height + tag_gap)
+  @parts.push("""
+    <rect class='group' x='0' y='{top}' width='{@width}' height='{height}' rx='5'
+      fill='{palette.paper}' stroke='{palette.line}'/>{inside.draw(tag_gap, top)}
+    """)
+  @height = top + height
 }
 
 // Sets the items side by side, in as many rows as they need.
 fn Card.add_items(edit self, items: [Item]) {
   var left = 0, top = @height + tag_gap
   for item in items {
-    padding = if item.look is :word { 0 } else { tag_padding }
-    lines = @wrap([item.text], :small, padding)
+    padding = item.padding()
+    lines = wrap([item.text], :small, @width - 2 * padding)
     width = (lines.map(line => Style.small.width_of(line)).max() else 0) + 2 * padding
     height = lines.size * Style.small.line_height() + 3
     if left + width > @width {
@@ -111,10 +155,8 @@ fn Look.draw(self, left: Int, top: Int, width: Int, height: Int) -> Html {
   "<g stroke='{palette.ink}' stroke-dasharray='4 2'>{shape}</g>"
 }
 
-fn Card.wrap(edit self, parts: [Str], style: Style, padding: Int = 0) -> List<Text> {
-  (text, room) = (parts.join(""), @width - 2 * padding)
-  @needed_width = max(@needed_width, style.width_for_words(text, room) + 2 * padding)
-  direction.mark_lines(parts, style.wrap(text, room))
+fn wrap(parts: [Text], style: Style, width: Int) -> List<Text> {
+  direction.mark_lines(parts, style.wrap(parts.join(""), width))
 }
 
 pub fn Card.draw(self, left: Int, top: Int) -> Html {

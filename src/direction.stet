@@ -24,7 +24,7 @@ pub fn mark(name: Str) -> Text {
 }
 
 // Marks the lines that `parts` were joined and wrapped into. A part is a name, or English text.
-pub fn mark_lines(parts: [Str], take lines: List<Text>) -> List<Text> {
+pub fn mark_lines(parts: [Text], take lines: List<Text>) -> List<Text> {
   if not parts.any(part => is_right_to_left(part)) { return lines }
   text = parts.join("")
   by_byte = parts.flat_map(part => List.filled(part.size, is_right_to_left(part)))

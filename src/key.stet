@@ -1,6 +1,6 @@
 // The key below the bow tie, which says what relies on each service and what losing it would do.
 import markup
-import ./card { Card }
+import ./card { Block, Card }
 import ./impact { Impact, impacts_of }
 import ./losses { Losses }
 import ./palette
@@ -47,52 +47,41 @@ fn service_entry(plan: Plan, impact: Impact) -> Card {
     else => "safeguards {numbers.join(", ")}"
   }
 
-  var card = Card(entry_width)
-  card.add_tags(plan, [impact.lost])
+  var blocks: List<Block> = [Block.tags(plan, [impact.lost])]
   if impact.downed.is_empty() {
-    card.add_text("Losing it disables {disabled}", :body, palette.ink)
+    blocks.push(Block.text("Losing it disables {disabled}", :body, palette.ink))
   } else {
-    var parts = List<Str>()
+    var parts = List<Text>()
     for id in impact.downed {
       parts.push(if parts.is_empty() { "Losing it takes down " } else { ", " })
       parts.push(plan.services[id].name)
     }
 
-    card.add_sentence(parts, :body, palette.ink)
-    card.add_text("and disables {disabled}", :body, palette.ink)
+    blocks.push(Block.sentence(parts, :body, palette.ink))
+    blocks.push(Block.text("and disables {disabled}", :body, palette.ink))
   }
 
   if impact.exposed_paths > 0 {
-    card.add_text(
-      "and leaves {impact.exposed_paths.with_noun("path", "paths")} unprotected",
-      :name,
-      palette.alarm,
-    )
+    paths = impact.exposed_paths.with_noun("path", "paths")
+    blocks.push(Block.text("and leaves {paths} unprotected", :name, palette.alarm))
   }
 
-  card
+  Card(blocks, entry_width)
 }
 
 fn dashed_entry() -> Card {
-  var card = Card(entry_width)
-  card.add_dashed_sample("dashed tag")
-  card.add_text(
-    "The safeguard relies on this service indirectly: losing it disables the safeguard too",
-    :body,
-    palette.ink,
-  )
-  card
+  meaning = "The safeguard relies on this service indirectly: losing it disables the safeguard too"
+  Card([Block.dashed_sample("dashed tag"), Block.text(meaning, :body, palette.ink)], entry_width)
 }
 
 // A safeguard that's on no path has no box, and may have been left off by mistake.
 fn unused_entry(plan: Plan, used: Set<SafeguardId>) -> Card {
-  var card = Card(entry_width)
-  card.add_text("On no path", :name, palette.ink)
+  var blocks: List<Block> = [Block.text("On no path", :name, palette.ink)]
   for id, safeguard in plan.safeguards {
     if not used.has(id) {
-      card.add_sentence(["{number_of(id)}. ", safeguard.name], :body, palette.ink)
+      blocks.push(Block.sentence(["{number_of(id)}. ", safeguard.name], :body, palette.ink))
     }
   }
 
-  card
+  Card(blocks, entry_width)
 }

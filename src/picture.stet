@@ -1,6 +1,6 @@
 // Puts the whole picture together as an SVG document.
 import markup
-import ./card { Card }
+import ./card { Block, Card, width_for_blocks }
 import ./direction
 import ./flagged_first { Layout }
 import ./flags { flagged_count, summary }
@@ -61,9 +61,8 @@ fn layout_for(losses: Losses, paths: [RiskPath], is_flagged_first: Bool) -> Layo
 fn event_card(event: Str) -> Card {
   style = lettering.Style.heading
   area = style.width_of(event) * style.line_height()
-  var card = Card(style.width_for_words(event, max(120, area.isqrt())), :center)
-  card.add_text(event, style, palette.paper)
-  card
+  blocks = [Block.text(event, style, palette.paper)]
+  Card(blocks, width_for_blocks(blocks, max(120, area.isqrt())), :center)
 }
 
 fn draw_knot(event: Card, radius: Int) -> Html {
@@ -73,11 +72,11 @@ fn draw_knot(event: Card, radius: Int) -> Html {
 }
 
 fn header_card(losses: Losses, width: Int) -> Card {
-  var card = Card(width, :center)
-  if losses.plan.title is some(title) { card.add_text(title, :title, palette.ink) }
+  var blocks = List<Block>()
+  if losses.plan.title is some(title) { blocks.push(Block.text(title, :title, palette.ink)) }
   color = if flagged_count(losses) > 0 { palette.alarm } else { palette.faint_ink }
-  card.add_text(summary(losses), :heading, color)
-  card
+  blocks.push(Block.text(summary(losses), :heading, color))
+  Card(blocks, width, :center)
 }
 
 fn document(event: Str, content: Rect, parts: [Html]) -> Text {

@@ -1,6 +1,6 @@
 // Draws one side of the bow tie: its cloth, its paths and the boxes across them.
 import markup
-import ./card { Card }
+import ./card { Block, Card, width_for_blocks }
 import ./flags { flag_for, is_flagged }
 import ./geometry { Frame, Rect, Side, Widths }
 import ./lettering { Style }
@@ -40,14 +40,18 @@ pub fn draw_wing(losses: Losses, wing: Wing, side: Side, knot_radius: Int) -> Wi
 fn widths_for(losses: Losses, wing: Wing) -> Widths {
   var widths = Widths {}
   for path in wing.rows {
-    widths.label = label_card(losses, path, widths.label).needed_width + 2 * padding
+    widths.label = padded_width(label_blocks(losses, path), widths.label)
   }
 
   for span in wing.spans {
-    widths.box = box_card(losses, span.safeguard, widths.box).needed_width + 2 * padding
+    widths.box = padded_width(box_blocks(losses, span.safeguard), widths.box)
   }
 
   widths
+}
+
+fn padded_width(blocks: [Block], min_width: Int) -> Int {
+  width_for_blocks(blocks, min_width - 2 * padding) + 2 * padding
 }
 
 fn row_height(losses: Losses, path: RiskPath, widths: Widths) -> Int {
@@ -66,28 +70,35 @@ fn row_height(losses: Losses, path: RiskPath, widths: Widths) -> Int {
 }
 
 fn label_card(losses: Losses, path: RiskPath, width: Int) -> Card {
-  var card = Card(width - 2 * padding)
-  card.add_text(path.name, :name, palette.paper)
-  match flag_for(path, losses) {
-    none => {}
-    some(:no_safeguards) => card.add_text("No safeguards", :small, palette.paper)
-    some(:all_rely_on(services)) => {
-      card.add_text("Every safeguard relies on", :small, palette.paper)
-      card.add_tags(losses.plan, services)
-    }
-  }
+  Card(label_blocks(losses, path), width - 2 * padding)
+}
 
-  card
+fn label_blocks(losses: Losses, path: RiskPath) -> List<Block> {
+  name = Block.text(path.name, :name, palette.paper)
+  match flag_for(path, losses) {
+    none => [name]
+    some(:no_safeguards) => [name, Block.text("No safeguards", :small, palette.paper)]
+    some(:all_rely_on(services)) => [
+      name,
+      Block.text("Every safeguard relies on", :small, palette.paper),
+      Block.tags(losses.plan, services),
+    ]
+  }
 }
 
 fn box_card(losses: Losses, id: SafeguardId, width: Int) -> Card {
+  Card(box_blocks(losses, id), width - 2 * padding)
+}
+
+fn box_blocks(losses: Losses, id: SafeguardId) -> List<Block> {
   safeguard = losses.plan.safeguards[id]
-  var card = Card(width - 2 * padding)
-  card.add_text(safeguard.name, :body, palette.ink)
-  card.add_tags(losses.plan, safeguard.relies_on)
-  for group in safeguard.any_of { card.add_group(losses.plan, group) }
-  card.add_dashed_tags(losses.plan, losses.disabling_indirectly(id))
-  card
+  var blocks: List<Block> = [
+    Block.text(safeguard.name, :body, palette.ink),
+    Block.tags(losses.plan, safeguard.relies_on),
+  ]
+  for group in safeguard.any_of { blocks.push(Block.group(losses.plan, group)) }
+  blocks.push(Block.dashed_tags(losses.plan, losses.disabling_indirectly(id)))
+  blocks
 }
 
 // The outline leaves the knot, clears the rows, and flares to a rounded outer edge.
@@ -103,8 +114,7 @@ fn draw_cloth(frame: Frame, color: Str) -> Html {
 
 // Writes on the cloth, in the column of labels.
 fn draw_note(text: Str, style: Style, frame: Frame, y: Int, color: Str) -> Html {
-  var card = Card(frame.widths.label, :center)
-  card.add_text(text, style, color)
+  card = Card([Block.text(text, style, color)], frame.widths.label, :center)
   x = frame.outer_x() - frame.side.sign * (geometry.rim + frame.widths.label / 2)
   card.draw_centered(x, y)
 }
@@ -141,8 +151,7 @@ fn draw_flag(x: Int, y: Int) -> Html {
 
 fn draw_box(losses: Losses, id: SafeguardId, box: Rect, trim: Str) -> Html {
   band = Rect { ..box, height: band_height }
-  var number = Card(box.width, :center)
-  number.add_text("{number_of(id)}", :name, palette.paper)
+  number = Card([Block.text("{number_of(id)}", :name, palette.paper)], box.width, :center)
   parts: List<Html> = [
     rounded(box, palette.paper, trim),
     rounded(band, trim, trim),
