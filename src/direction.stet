@@ -24,24 +24,37 @@ pub fn mark(name: Str) -> Text {
 }
 
 // Marks the lines that `parts` were joined and wrapped into. A part is a name, or English text.
+//
+// A line doesn't say which parts it came from, and its own letters can't tell, since a Hebrew name
+// may have a line of Latin words. So each byte of the joined text gets its part's direction, and
+// each line is looked up in that text. Wrapping only drops the spaces between lines, so a line's
+// first match after the line before it is the right one.
 pub fn mark_lines(parts: [Text], take lines: List<Text>) -> List<Text> {
   if not parts.any(part => is_right_to_left(part)) { return lines }
   text = parts.join("")
-  by_byte = parts.flat_map(part => List.filled(part.size, is_right_to_left(part)))
-  var at = 0
+  is_marked = parts.flat_map(part => List.filled(part.size, is_right_to_left(part)))
+  var end = 0
   for edit line in lines {
-    at += text[at..].find_bytes(line) else panic("wrapping only drops the spaces between lines")
-    var marked = ""
-    for run in by_byte[at..at + line.size].chunks_by(is_marked => is_marked) {
-      piece = text[at..at + run.size]
-      marked.add(if run[0] { embed_piece(piece) } else { piece })
-      at += run.size
-    }
-
-    line = marked
+    skipped =
+      text[end..].find_bytes(line) else panic("wrapping only drops the spaces between lines")
+    start = end + skipped
+    end = start + line.size
+    line = mark_runs(line, is_marked[start..end])
   }
 
   lines
+}
+
+// `is_marked` says of each byte of the line whether it's in a right-to-left name.
+fn mark_runs(line: Str, is_marked: [Bool]) -> Text {
+  var marked = "", at = 0
+  for run in is_marked.chunks_by(each => each) {
+    piece = line[at..at + run.size]
+    marked.add(if run[0] { embed_piece(piece) } else { piece })
+    at += run.size
+  }
+
+  marked
 }
 
 // A pasted name may have codes of its own, which could turn it around or end its marking early.

@@ -111,7 +111,11 @@ fn unbreakable_parts(text: Str) -> List<Text> {
   var openers = 0  // How many of the last parts would belong to a word that came next.
   for run in letters.chunks_by(letter => kind_of(letter)) {
     (kind, is_word) = (kind_of(run[0]), is_ordinary_word(run))
-    is_opening = kind is :opening_bracket or (kind is :sign and parts.size == openers)
+
+    // A bracket opens a word wherever it stands. Any other sign, such as a quote, could as well
+    // close one, so it only opens a word at the start of the text, or after openers that are there.
+    has_only_openers = parts.size == openers
+    is_opening = kind is :opening_bracket or (kind is :sign and has_only_openers)
     if is_word {
       parts.push((parts.split_off(parts.size - openers) + run).join(""))
     } else if follows_word and kind is :sign and run.size <= max_punctuation {

@@ -62,6 +62,12 @@ test "an ordinary word keeps its accents, its apostrophe and its punctuation" {
   expect unbreakable_parts(word) == [word]
 }
 
+test "a bracket opens a word anywhere, but a quote only does so at the start" {
+  expect unbreakable_parts("Fire/(Contamination)") == ["Fire/", "(Contamination)"]
+  expect unbreakable_parts("(“Contamination”)") == ["(“Contamination”)"]
+  expect unbreakable_parts("Fire/“Contamination”") == ["Fire/“", "Contamination”"]
+}
+
 test "anything else may break anywhere" {
   text = each("internationalizations", "SN12345678AB", "非常口の扉", "-----", "A{"'".repeat(100)}")
   expect unbreakable_parts(text).size == text.char_count()
