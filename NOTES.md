@@ -29,8 +29,8 @@
 ## Other rules
 
 ### The plan
-- A plan is UTF-8, and any of Unicode's line breaks ends a line, even a lone CR. A comment takes a
-  whole line.
+- A plan is UTF-8, and any of Unicode's line breaks ends a line, even a lone CR. A `#` after other
+  text doesn't start a comment.
 - Keywords and names ignore case and extra spaces, but a space before a keyword's colon is refused,
   and `İnternet` isn't `internet`.
 - Names ignore invisible characters, such as a soft hyphen. A name that has only those is refused.
@@ -57,7 +57,7 @@
 ### Tags and the key
 - A box shows its `relies on:` tags, then its framed groups, then its dashed tags. Each lists its
   services in the order of their declarations. A service in a group also gets a dashed tag if losing
-  it alone disables the box. The colors repeat from the ninth service.
+  it alone disables the box.
 - The key says which other services each loss would take down, if any, which safeguards it would
   disable, and how many paths that leaves unprotected.
 - The key explains dashed tags only if a box has one, so a safeguard on no path doesn't count.
@@ -65,14 +65,12 @@
 
 ### Text
 - Up to three signs after an ordinary word, such as a hyphen or a comma, stay with it. So do up to
-  three opening brackets before it, or quotes that follow a space, so `Fire/“Contamination”` may
-  break after its opening quote. Anything else that's too wide is cut where the line is full.
+  three opening brackets or quotes before it, except that a quote after a slash or a hyphen may be
+  left behind, as in `Fire/“Contamination”`. Anything else that's too wide is cut where the line is
+  full.
 - If an ordinary word wouldn't fit, the event grows wider, or all that side's boxes or labels do.
 - A Hebrew or Arabic name's lines are aligned like any other's, and tags still run from the left.
   Digits, signs and modifier letters don't count as a name's first letter. Such a name is drawn
   without any embedding, override or isolate codes that were pasted with it.
 - The report's counts have commas from 1,000 up, as the picture's do. Safeguards' numbers have none.
 - The report shows a control character in a name as �, so that it can't act on a terminal.
-
-### Exit codes
-- Flags don't change the exit code.

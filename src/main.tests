@@ -5,6 +5,8 @@ import server/scenarios {
 import ./testing/command { failure, sound, sound_picture, with_tool }
 import ./testing/viewer { view }
 
+const readme: [u8] = embed "../README.md"
+const evening: [u8] = embed "../examples/evening.txt"
 const library: [u8] = embed "../examples/library.txt"
 const plant: [u8] = embed "../examples/plant.txt"
 const arabic: [u8] = embed "testing/arabic.txt"
@@ -16,6 +18,21 @@ test "prints the picture of a file or of standard input" with scenarios {
     expect run_command("sound") == printed
     expect run_command("", input: sound) == printed
     expect run_command("- -o -", input: sound) == printed
+  })
+}
+
+// As README.md sets off a sample.
+fn indented(text: Str) -> Text {
+  text.lines().map(line => if line.is_empty() { "\n" } else { "    {line}\n" }).join("")
+}
+
+test "README.md shows the evening's plan and its report just as they are" with scenarios {
+  with_tool(() => {
+    printed = run_command("--report", input: evening)
+    expect printed.exit_code == 0
+    for sample in [evening.utf8_lossy(), printed.stdout] {
+      expect readme.contains("\n\n{indented(sample)}\n")
+    }
   })
 }
 
