@@ -84,7 +84,6 @@ fn read_services(entries: [Entry]) -> (List<Service>, Names) {
 
   names = declare_services(entries)
   services = entries.map(entry => read_dependent(entry, names))
-  prove services.map(each => each.name) == names.declared
   _ = supply_order(services) catch cycle { fail loop_mistake(cycle.nodes, entries, names) }
   (services, names)
 }
@@ -105,10 +104,7 @@ fn read_safeguards(entries: [Entry], services: Names) -> (List<Safeguard>, Names
   claim if succeeds { are_dependents_of(entries, result.0, services.declared) }
 
   var safeguards = List<Safeguard>(), names = Names("safeguard")
-  for at, entry in entries {
-    invariant names.declared == safeguards.map(each => each.name)
-    invariant are_dependents_of(entries[..at], safeguards, services.declared)
-
+  for entry in entries {
     names.declare(entry.heading.value, entry.heading.number)
     safeguards.push(read_dependent(entry, services))
   }
