@@ -24,7 +24,8 @@
     but the order. So a side where every path is flagged, or none is, looks just the same.
 12. Saving never destroys a plan. `--out` refuses the file that PLAN names, any file with an
     `event:` line, even one with a space before its colon, and any file that it can't read. That's
-    reported before any mistake in the plan that's being drawn. Other files are replaced all at once.
+    reported before any mistake in the plan that's being drawn. Any other file is replaced all at
+    once.
 
 ## Other rules
 
